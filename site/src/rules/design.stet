@@ -1,0 +1,88 @@
+// A design is a new surface over a surveyed site. Only this file can write its plots, so a brush or
+// a saved file can do no more than propose heights to `reshape`.
+import ./grid { Cell, cell_count, is_boundary }
+
+pub const max_height = 10_000
+
+// Centimeters above the site's datum.
+pub type Height = Int where 0 <= it <= max_height
+
+// What the survey found on a cell. Preserved ground is always locked, and a barrier always closed.
+pub table Cover | label: Str | is_preserved: Bool | is_barrier: Bool {
+  pasture       | "Pasture"  | false              | false
+  spoil         | "Spoil"    | false              | false
+  track         | "Track"    | true               | false
+  wood          | "Woodland" | true               | true
+  water         | "Water"    | true               | true
+  building      | "Building" | true               | true
+}
+
+pub data Sample { cover: Cover, height: Height }
+
+// All that's known about one cell.
+pub data Plot { cover: Cover, surveyed: Height, height: Height, is_locked: Bool, is_closed: Bool }
+
+// Centimeters of fill, or of cut if it's negative.
+pub fn Plot.rise(self) -> Int { @height - @surveyed }
+
+pub fn is_protected(cell: Cell, cover: Cover) -> Bool { is_boundary(cell) or cover.is_preserved }
+
+pub type Design { pub readonly plots: List<Plot> } where plots.size == cell_count
+  // The boundary and preserved ground stay exactly as they were surveyed.
+  claim every cell, plot in @plots {
+    if is_protected(cell, plot.cover) { plot.is_locked and plot.height == plot.surveyed }
+  }
+  claim every plot in @plots {
+    if plot.cover.is_barrier { plot.is_closed }
+  }
+
+pub fn Design.new(survey: [Sample]) -> Design {
+  require survey.size == cell_count
+  claim every cell, plot in result.plots {
+    plot.cover == survey[cell].cover and plot.surveyed == survey[cell].height and plot.rise() == 0
+  }
+
+  Design { plots: List.filled_by(cell_count, cell => untouched(cell, survey[cell])) }
+}
+
+fn untouched(cell: Cell, sample: Sample) -> Plot {
+  Plot {
+    cover: sample.cover,
+    surveyed: sample.height,
+    height: sample.height,
+    is_locked: is_protected(cell, sample.cover),
+    is_closed: sample.cover.is_barrier,
+  }
+}
+
+pub fn Design.heights(self) -> List<Height> { @plots.map(plot => plot.height) }
+
+// Gives each cell its new height, unless it's locked.
+pub fn Design.reshape(edit self, heights: [Height]) {
+  require heights.size == cell_count
+  claim every cell, was in old @plots {
+    @plots[cell] == if was.is_locked { was } else { Plot { ..was, height: heights[cell] } }
+  }
+
+  for cell, edit plot in @plots {
+    if not plot.is_locked { plot.height = heights[cell] }
+  }
+}
+
+// A lock holds a cell at the height that it has now. Protected ground can't be unlocked.
+pub fn Design.set_locked(edit self, cell: Cell, is_locked: Bool) {
+  spec was = old @plots[cell]
+  claim @plots[cell] == Plot { ..was, is_locked: is_locked or is_protected(cell, was.cover) }
+  claim every other, plot in old @plots { other == cell or @plots[other] == plot }
+
+  if not is_protected(cell, @plots[cell].cover) { @plots[cell].is_locked = is_locked }
+}
+
+// A barrier can't be opened.
+pub fn Design.set_closed(edit self, cell: Cell, is_closed: Bool) {
+  spec was = old @plots[cell]
+  claim @plots[cell] == Plot { ..was, is_closed: is_closed or was.cover.is_barrier }
+  claim every other, plot in old @plots { other == cell or @plots[other] == plot }
+
+  if not @plots[cell].cover.is_barrier { @plots[cell].is_closed = is_closed }
+}

@@ -1,0 +1,30 @@
+import ./fields { field_with, level_field }
+import ./grid { cell_at }
+
+test "a lock holds a cell at its designed height, until it's taken off" {
+  var design = field_with([(5, 5, 300)])
+  design.set_locked(cell_at(5, 5), true)
+  design.reshape(List.filled(cell_count, 100))
+  expect design.plots[cell_at(5, 5)].height == 2300
+  expect design.plots[cell_at(6, 5)].height == 100
+
+  design.set_locked(cell_at(5, 5), false)
+  design.reshape(List.filled(cell_count, 100))
+  expect design.plots[cell_at(5, 5)].rise() == -1900
+}
+
+test "the boundary can't be unlocked" {
+  var design = level_field()
+  design.set_locked(cell_at(0, 5), false)
+  design.reshape(List.filled(cell_count, 100))
+  expect design.plots[cell_at(0, 5)].height == 2000
+}
+
+test "woods, water and buildings stay locked and closed, and a track stays locked" {
+  cover = each(Cover.wood, Cover.water, Cover.building, Cover.track)
+  var design = Design(List.filled(cell_count, Sample { cover, height: 2000 }))
+  design.set_locked(cell_at(5, 5), false)
+  design.set_closed(cell_at(5, 5), false)
+  expect design.plots[cell_at(5, 5)].is_locked
+  expect design.plots[cell_at(5, 5)].is_closed == (cover != :track)
+}

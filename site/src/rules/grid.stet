@@ -1,0 +1,53 @@
+// The site is a grid of square cells, numbered row by row from its north-west corner.
+
+pub const columns = 48
+pub const rows = 32
+pub const cell_count = columns * rows
+
+// A cell covers 100 m², so each centimeter of its height is exactly one cubic meter.
+pub const cell_meters = 10
+pub const diagonal_meters = 14
+
+pub type Cell = Int where 0 <= it < cell_count
+
+pub fn column_of(cell: Cell) -> Int { cell % columns }
+pub fn row_of(cell: Cell) -> Int { cell / columns }
+
+pub fn cell_at(column: Int, row: Int) -> Cell {
+  require 0 <= column < columns and 0 <= row < rows
+  claim column_of(result) == column and row_of(result) == row
+
+  row * columns + column
+}
+
+// A position that's off the site gives the nearest cell on its edge.
+pub fn nearest_cell(column: Int, row: Int) -> Cell {
+  cell_at(column.clamp(0, columns - 1), row.clamp(0, rows - 1))
+}
+
+pub fn is_boundary(cell: Cell) -> Bool {
+  not (0 < column_of(cell) < columns - 1 and 0 < row_of(cell) < rows - 1)
+}
+
+// Neighbors share a side or a corner.
+pub fn are_neighbors(a: Cell, b: Cell) -> Bool {
+  a != b and (column_of(a) - column_of(b)).abs() <= 1 and (row_of(a) - row_of(b)).abs() <= 1
+}
+
+pub const neighbors: List<List<Cell>> = List.filled_by(cell_count, cell => find_neighbors(cell))
+
+// Those that share a side come first.
+fn find_neighbors(cell: Cell) -> List<Cell> {
+  var found = List<Cell>()
+  for (east, south) in [(1, 0), (0, 1), (-1, 0), (0, -1), (1, 1), (-1, 1), (-1, -1), (1, -1)] {
+    (column, row) = (column_of(cell) + east, row_of(cell) + south)
+    if 0 <= column < columns and 0 <= row < rows { found.push(cell_at(column, row)) }
+  }
+
+  found
+}
+
+// The distance between the middles of two neighbors.
+pub fn step_meters(a: Cell, b: Cell) -> Int {
+  if column_of(a) == column_of(b) or row_of(a) == row_of(b) { cell_meters } else { diagonal_meters }
+}
