@@ -1,0 +1,69 @@
+// Lets steep ground slump, as loose earth would, until it's within the limit.
+import ./design { Design, Height, max_height }
+import ./grid { Cell, cell_at, cell_count, cell_meters, column_of, columns, row_of, rows }
+import ./slopes { Limit, steep_cells }
+
+const max_sweeps = 1500
+
+// Slumping a little past the limit leaves room for rounding, and for balancing the earth later.
+const share_of_limit = 0.92
+const settled_centimeters = 1.0
+
+// The knight's moves make a slumped heap round, where neighbors alone would make it an octagon.
+const directions = [(1, 0), (0, 1), (1, 1), (-1, 1), (2, 1), (1, 2), (-1, 2), (-2, 1)]
+
+// Two cells, the most that they may differ by, and how much of any excess each one gives up.
+data Pair { a: Cell, b: Cell, drop: F64, a_share: F64, b_share: F64 }
+
+pub fn ease(edit design: Design, limit: Limit) {
+  claim every cell, was in old design.plots {
+    if was.is_locked { design.plots[cell] == was }
+  }
+
+  if steep_cells(design.heights(), limit).has(true) { design.reshape(slumped(design, limit)) }
+}
+
+fn slumped(design: Design, limit: Limit) -> List<Height> {
+  pairs = movable_pairs(design, limit)
+  var heights = design.plots.map(plot => F64(plot.height))
+
+  // Ground that's held between locks may never settle.
+  for _ in 0..max_sweeps {
+    if sweep(pairs, edit heights) < settled_centimeters { break }
+  }
+
+  heights.map(height => height.round().to_int_clamped(0, max_height))
+}
+
+// Returns the greatest excess that it found.
+fn sweep(pairs: [Pair], edit heights: List<F64>) -> F64 {
+  var worst = 0.0
+  for pair in pairs {
+    difference = heights[pair.a] - heights[pair.b]
+    if difference.abs() <= pair.drop { continue }
+    excess = if difference > 0.0 { difference - pair.drop } else { difference + pair.drop }
+    heights[pair.a] -= excess * pair.a_share
+    heights[pair.b] += excess * pair.b_share
+    worst = max(worst, excess.abs())
+  }
+
+  worst
+}
+
+fn movable_pairs(design: Design, limit: Limit) -> List<Pair> {
+  shares = design.plots.map(plot => if plot.is_locked { 0.0 } else { 0.5 })
+  var pairs = List<Pair>()
+  for (east, south) in directions {
+    drop = F64(east).hypot(F64(south)) * F64(cell_meters * 100) / F64(limit) * share_of_limit
+    for a in 0..cell_count {
+      (column, row) = (column_of(a) + east, row_of(a) + south)
+      if not (0 <= column < columns and row < rows) { continue }
+      b = cell_at(column, row)
+      if shares[a] + shares[b] > 0.0 {
+        pairs.push(Pair { a, b, drop, a_share: shares[a], b_share: shares[b] })
+      }
+    }
+  }
+
+  pairs
+}
