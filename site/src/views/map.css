@@ -1,0 +1,23 @@
+.edge { fill: none; stroke-linecap: square }
+
+#steep rect { fill: var(--steep); opacity: 0.45 }
+.steep .area { fill: url(#steep) }
+.steep .edge { stroke: var(--steep); stroke-width: 0.8 }
+
+#locked circle { fill: #23302a; opacity: 0.6 }
+.locked .area { fill: url(#locked) }
+.locked .edge { stroke: #23302a; stroke-width: 0.5 }
+
+#closed path { stroke: #6b2fa0; stroke-width: 0.6 }
+.closed .area { fill: url(#closed) }
+.closed .edge { stroke: #6b2fa0; stroke-width: 1 }
+
+.shore, .water, .verge, .track { stroke-linecap: round }
+.shore { stroke: #5a8fa3; stroke-width: 11.5 }
+.water { stroke: #86bdd3; stroke-width: 10 }
+.verge { stroke: #8d8068; stroke-width: 6.5 }
+.track { stroke: #e9dfc6; stroke-width: 5.3 }
+.building .area { fill: #a5604a }
+.building .edge { stroke: #5c3226; stroke-width: 1 }
+.tree { fill: #35603c }
+.crown { fill: #548752 }
