@@ -40,3 +40,21 @@ body { background: var(--desk) }
 
   > canvas, > svg { position: absolute; inset: 0; width: 100%; height: 100% }
 }
+
+.board { cursor: crosshair; touch-action: none; user-select: none }
+.board:not(:hover, :focus-visible, :active) .brush { display: none }
+
+.readout { display: flex; flex-wrap: wrap; align-items: center; gap: 0 14px; min-height: 36px; margin: 0 }
+.readout, output, dd { font-variant-numeric: tabular-nums }
+label > span:has(output) { display: flex; justify-content: space-between; gap: 8px }
+output { color: var(--muted-foreground); font-weight: normal }
+
+.studio {
+  display: grid;
+  grid-template: "masthead masthead masthead" auto "toolbox drawings report" minmax(0, 1fr) / 164px minmax(0, 1fr) 356px;
+  height: 100dvh;
+}
+
+@media (width < 1000px) {
+  .studio { grid-template: "masthead" "drawings" "toolbox" "report" / minmax(0, 1fr); height: auto }
+}

@@ -1,23 +1,35 @@
+import widgets/shortcuts
 import ./picture/tints
-import ./rules/sites { Site }
+import ./rules/grid { cell_count }
+import ./state/painting
 import ./state/studio
+import ./views/board { Board }
+import ./views/commands
 import ./views/map { Region, SiteMap }
+import ./views/masthead { Masthead }
+import ./views/readout { Readout }
+import ./views/toolbox { Toolbox }
 
 view Page() {
-  <div class="studio">
-    <header class="masthead">
-      <h1>"Regrading a Spoil Heap"</h1>
-      <select aria-label="Site" value={studio.site} on.change={studio.open_site(value)}>
-        for site in Site.all { <option value={site.name}>{site.title}</option> }
-      </select>
-      <p class="muted">{studio.site.story}</p>
-    </header>
+  var listener = shortcuts.Listener()
+
+  <div
+    class="studio"
+    on.keydown={commands.run(@listener.press(event, commands.commands) else return)}
+  >
+    <Masthead/>
+    <Toolbox/>
     <main class="drawings">
-      <div class="board">
+      <Board>
         <SiteMap tints={tints.landform(studio.design, studio.steep)}>
           <Region name="steep" cells={studio.steep}/>
+          <Region
+            name="brush"
+            cells={List.filled_by(cell_count, cell => painting.brush.covers(painting.cursor, cell))}
+          />
         </SiteMap>
-      </div>
+      </Board>
+      <Readout/>
     </main>
   </div>
 }

@@ -1,4 +1,5 @@
 import test_tabs { css, open_tab, wait }
+import ./planner { change_at, paint, point, text_of }
 
 with test_tabs
 
@@ -12,4 +13,91 @@ test "the map shows gray spoil that's lit from the north-west, and follows the c
   tab.type("Site", "Wheal Prosper")
   pasture = tab.color_at(css("#relief"), 185.0 * scale, 165.0 * scale)
   expect pasture.g > pasture.b + 30
+}
+
+test "a stroke is one step to undo and redo, and a quick drag leaves no gaps" {
+  tab = open_tab("/")
+  tab.type("Width", "0")
+  paint(tab, "Raise", [(3, 26), (12, 26)])
+  expect change_at(tab, 7, 26) == "Fill 1.00 m" and change_at(tab, 7, 27) == "Unchanged"
+  tab.press("ctrl+z")
+  expect change_at(tab, 3, 26) == "Unchanged" and tab.is_disabled("Undo")
+  tab.click("Redo")
+  expect change_at(tab, 12, 26) == "Fill 1.00 m"
+}
+
+test "a brush that's held goes on digging, and Escape takes the whole stroke back" {
+  tab = open_tab("/")
+  point(tab, 15, 13)
+  tab.pointer_down()
+  wait(450ms)
+  expect text_of(tab, "#change") == "Cut 4.00 m"
+  tab.press("escape")
+  wait(1s)
+  expect change_at(tab, 16, 13) == "Unchanged"
+  tab.pointer_up()
+  expect tab.is_disabled("Undo")
+}
+
+test "Undo in the middle of a stroke ends it" {
+  tab = open_tab("/")
+  paint(tab, "Lower", [(15, 13)])
+  tab.pointer_down()
+  tab.press("ctrl+z")
+  wait(1s)
+  tab.pointer_up()
+  expect change_at(tab, 15, 13) == "Cut 1.00 m"
+}
+
+test "a second finger doesn't paint, and an interrupted touch is taken back" {
+  tab = open_tab("/")
+  cell = tab.bounding_box(css(".board")).width / 48.0
+  tab.finger_down(css(".board"), 5.5 * cell, 9.5 * cell)
+  tab.finger_down(css(".board"), 30.5 * cell, 9.5 * cell, finger: 2)
+  tab.finger_move(css(".board"), 32.5 * cell, 9.5 * cell, finger: 2)
+  tab.finger_up(finger: 2)
+  expect tab.has_text(css(".readout"), "Pasture") and text_of(tab, "#change") == "Cut 1.00 m"
+  tab.cancel_touch()
+  expect change_at(tab, 5, 9) == "Unchanged" and tab.is_disabled("Undo")
+}
+
+test "locked ground keeps its height, and the boundary can't be unlocked" {
+  tab = open_tab("/")
+  tab.type("Width", "0")
+  paint(tab, "Lock", [(2, 12)])
+  paint(tab, "Unlock", [(0, 12)])
+  paint(tab, "Raise", [(0, 12), (2, 12)])
+  expect [0, 1, 2].map(column => change_at(tab, column, 12))
+    == ["Unchanged", "Fill 1.00 m", "Unchanged"]
+  expect text_of(tab, ".readout .badge") == "Locked"
+}
+
+test "the keys choose a tool, move the brush and paint" {
+  tab = open_tab("/")
+  tab.focus(css(".board"))
+  for key in ["1", "[", "[", "[", "[", "right", "down", "space"] { tab.press(key) }
+  expect change_at(tab, 16, 14) == "Fill 1.00 m" and change_at(tab, 15, 14) == "Unchanged"
+}
+
+test "each site keeps its own work, through a reload" {
+  tab = open_tab("/")
+  paint(tab, "Lower", [(9, 9)])
+  tab.type("Site", "Cwm Du")
+  expect change_at(tab, 9, 9) == "Unchanged" and tab.is_disabled("Undo")
+  paint(tab, "Raise", [(9, 9)])
+  tab.reload()
+  expect change_at(tab, 9, 9) == "Fill 1.00 m"
+  tab.type("Site", "Blackrigg Bing")
+  expect change_at(tab, 9, 9) == "Cut 1.00 m"
+}
+
+test "two tabs share their work, and neither can undo the other's" {
+  (first, second) = (open_tab("/"), open_tab("/"))
+  paint(first, "Lower", [(9, 9)])
+  paint(second, "Raise", [(30, 9)])
+  expect change_at(second, 9, 9) == "Cut 1.00 m" and change_at(first, 30, 9) == "Fill 1.00 m"
+  expect first.is_disabled("Undo")
+  first.type("Site", "Cwm Du")
+  paint(first, "Lower", [(9, 9)])
+  expect second.is_enabled("Undo") and change_at(second, 9, 9) == "Cut 1.00 m"
 }

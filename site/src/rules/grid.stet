@@ -51,3 +51,16 @@ fn find_neighbors(cell: Cell) -> List<Cell> {
 pub fn step_meters(a: Cell, b: Cell) -> Int {
   if column_of(a) == column_of(b) or row_of(a) == row_of(b) { cell_meters } else { diagonal_meters }
 }
+
+// The cells on a straight line that follow `from`, up to and including `to`.
+pub fn cells_toward(from: Cell, to: Cell) -> List<Cell> {
+  (east, south) = (column_of(to) - column_of(from), row_of(to) - row_of(from))
+  steps = max(east.abs(), south.abs())
+  List.filled_by(
+    steps,
+    i => cell_at(
+      column_of(from) + (east * (i + 1) + steps / 2).floor_div(steps),
+      row_of(from) + (south * (i + 1) + steps / 2).floor_div(steps),
+    ),
+  )
+}

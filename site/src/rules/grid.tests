@@ -13,3 +13,13 @@ test "the boundary is the outermost ring of cells" {
   expect List.filled_by(cell_count, cell => is_boundary(cell)).count(it => it) == 2 * 48 + 2 * 30
   expect is_boundary(cell_at(47, 9)) and not is_boundary(cell_at(46, 30))
 }
+
+test "a line reaches its end with no gaps" (from: Cell, to: Cell) {
+  var at = from
+  for cell in cells_toward(from, to) {
+    expect are_neighbors(at, cell)
+    at = cell
+  }
+
+  expect at == to
+}

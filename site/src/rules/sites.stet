@@ -1,4 +1,5 @@
 // The mine sites, which are made up. Positions here are in cells, and heights are in meters.
+import json { Json }
 import vectors { Vec2, vec2 }
 import extra/perlin
 import ./design { Cover, Design, Sample, max_height }
@@ -9,6 +10,8 @@ pub table Site | title: Str       | story: Str {
   prosper      | "Wheal Prosper"  | "The dumps could fill the open pit, but an old oak wood lies between."
   cwm_du       | "Cwm Du"         | "The tips are across the river from the quarry, and there's one bridge."
 }
+
+pub Site is Json
 
 type Point = Vec2<F64>
 

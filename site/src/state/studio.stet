@@ -1,15 +1,78 @@
-// The design that's being worked on.
+// The design that's being worked on, with its history. Each finished change is saved.
+import storage
+import extra/undo { History }
+import ../rules/brush { Brush }
+import ../rules/design { Design }
+import ../rules/earthworks { Compaction }
+import ../rules/grid { Cell }
+import ../rules/saved { Saved, Scheme }
 import ../rules/sites { Site }
 import ../rules/slopes { Limit, steep_cells }
 
-pub var site = Site.blackrigg
-pub var design = Site.blackrigg.surveyed()
-pub var limit: Limit = 4
+live slot = storage.slot("regrading", Saved {}, on.outside_change: follow_other_tab())
 
+pub var site: Site = @slot.value.last_site
+pub var design: Design = @slot.value.scheme_for(@site).design_on(@site)
+pub var limit: Limit = @slot.value.scheme_for(@site).limit
+pub var compaction: Compaction = @slot.value.scheme_for(@site).compaction
+pub var history = History<Design>.new(max_steps: 100)
+
+// While a stroke is being painted, this is the design as it was when the stroke began.
+var before_stroke: Design? = none
+
+pub live is_painting = @before_stroke is not none
 pub live heights = @design.heights()
 pub live steep = steep_cells(@heights, @limit)
 
 pub fn open_site(site: Site) {
+  end_stroke()
   @site = site
-  @design = site.surveyed()
+  @slot.change(it => it.last_site = site)
+  load()
+}
+
+fn load() {
+  scheme = @slot.value.scheme_for(@site)
+  (@design, @limit, @compaction) = (scheme.design_on(@site), scheme.limit, scheme.compaction)
+  @before_stroke = none
+  @history.clear()
+}
+
+// Another tab's work on another site is no reason to lose this one's history.
+fn follow_other_tab() {
+  if @slot.value.scheme_for(@site) != finished_work() { load() }
+}
+
+fn finished_work() -> Scheme { Scheme(@before_stroke else @design, @limit, @compaction) }
+
+fn save() {
+  (shown, scheme) = (@site, finished_work())
+  @slot.change(it => it.schemes[shown] = copy scheme)
+}
+
+// The first dab begins a stroke.
+pub fn dab(brush: Brush, cell: Cell) {
+  if @before_stroke is none { @before_stroke = @design }
+  brush.dab(edit @design, cell)
+}
+
+pub fn end_stroke() {
+  before = @before_stroke.take() else return
+  if before == @design { return }
+  @history.record(before)
+  save()
+}
+
+pub fn cancel_stroke() {
+  if @before_stroke.take() is some(before) { @design = before }
+}
+
+pub fn go_back() {
+  end_stroke()
+  if @history.undo(edit @design) { save() }
+}
+
+pub fn go_forward() {
+  end_stroke()
+  if @history.redo(edit @design) { save() }
 }

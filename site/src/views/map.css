@@ -21,3 +21,7 @@
 .building .edge { stroke: #5c3226; stroke-width: 1 }
 .tree { fill: #35603c }
 .crown { fill: #548752 }
+
+.brush .area { fill: rgb(255 255 255 / 0.14) }
+.brush .edge { stroke: white; stroke-width: 1.1 }
+.brush { filter: drop-shadow(0 0 0.8px black) }

@@ -1,0 +1,25 @@
+// Steps that the page tests share.
+import test_tabs { BrowserTab, css }
+
+pub fn point(tab: BrowserTab, column: Int, row: Int) {
+  cell = tab.bounding_box(css(".board")).width / 48.0
+  tab.point_at(css(".board"), (F64(column) + 0.5) * cell, (F64(row) + 0.5) * cell)
+}
+
+// Paints one stroke through these cells.
+pub fn paint(tab: BrowserTab, tool: Str, cells: [(Int, Int)]) {
+  tab.click(tool)
+  for i, (column, row) in cells {
+    point(tab, column, row)
+    if i == 0 { tab.pointer_down() }
+  }
+
+  tab.pointer_up()
+}
+
+pub fn text_of(tab: BrowserTab, selector: Str) -> Text { tab.texts(css(selector)).join(" | ") }
+
+pub fn change_at(tab: BrowserTab, column: Int, row: Int) -> Text {
+  point(tab, column, row)
+  text_of(tab, "#change")
+}

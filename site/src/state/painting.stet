@@ -1,0 +1,54 @@
+// The brush, where it is, and the stroke that it's painting.
+import ../rules/brush { Brush, Radius, Strength, Tool }
+import ../rules/grid { Cell, cell_at, cells_toward, column_of, nearest_cell, row_of }
+import ./studio
+
+pub var brush = Brush { tool: :lower, radius: 3, strength: 100 }
+pub var cursor: Cell = cell_at(15, 13)
+
+pub fn choose(tool: Tool) {
+  studio.end_stroke()
+  @brush.tool = tool
+}
+
+pub fn set_radius(radius: Radius) { @brush.radius = radius }
+pub fn set_strength(strength: Strength) { @brush.strength = strength }
+
+pub fn press(cell: Cell) {
+  @cursor = cell
+  @brush.level = studio.heights[cell]
+  studio.dab(@brush, cell)
+}
+
+// A quick drag dabs each cell on its way, so that a fence has no gaps.
+pub fn move_to(cell: Cell) {
+  if studio.is_painting {
+    for passed in cells_toward(@cursor, cell) { studio.dab(@brush, passed) }
+  }
+
+  @cursor = cell
+}
+
+pub fn move_by(east: Int, south: Int) {
+  move_to(nearest_cell(column_of(@cursor) + east, row_of(@cursor) + south))
+}
+
+// A brush that's held still goes on working, after a pause that lets a click be a single dab.
+task keep_dabbing {
+  run while studio.is_painting
+  restart on @cursor
+
+  await sleep(250ms)
+  loop {
+    studio.dab(@brush, @cursor)
+    await sleep(80ms)
+  }
+}
+
+// A key or a button that's let go in another window is never reported.
+task end_stroke_on_leaving {
+  loop {
+    await Window.wait_for(["blur"])
+    studio.end_stroke()
+  }
+}

@@ -1,0 +1,31 @@
+// The figures for the cell under the brush.
+import ../rules/slopes { gradient }
+import ../state/painting
+import ../state/studio
+
+pub view Readout() {
+  plot = studio.design.plots[painting.cursor]
+  slope = gradient(studio.heights, painting.cursor)
+
+  <p class="readout">
+    <strong>{plot.cover.label}</strong>
+    <span id="height">"Height {meters(plot.height)}"</span>
+    <span id="change">
+      if plot.rise() == 0 {
+        "Unchanged"
+      } else if plot.rise() < 0 {
+        "Cut {meters(-plot.rise())}"
+      } else {
+        "Fill {meters(plot.rise())}"
+      }
+    </span>
+    <span id="slope">
+      if slope < 0.01 { "Flat" } else { "Slope 1 in {(1.0 / slope).to_fixed(1)}" }
+    </span>
+    if studio.steep[painting.cursor] { <span class="badge danger">"Too steep"</span> }
+    if plot.is_locked { <span class="badge">"Locked"</span> }
+    if plot.is_closed { <span class="badge">"Closed"</span> }
+  </p>
+}
+
+fn meters(centimeters: Int) -> Text { "{(F64(centimeters) / 100.0).to_fixed(2)} m" }
