@@ -58,3 +58,17 @@ output { color: var(--muted-foreground); font-weight: normal }
 @media (width < 1000px) {
   .studio { grid-template: "masthead" "drawings" "toolbox" "report" / minmax(0, 1fr); height: auto }
 }
+
+.report {
+  grid-area: report;
+  display: flex;
+  flex-direction: column;
+  overflow-y: auto;
+  border-left: 1px solid var(--border);
+  background: var(--card);
+
+  > section { display: flex; flex-direction: column; gap: 8px; padding: 12px 16px }
+  > section + section { border-top: 1px solid var(--border) }
+  header { display: flex; align-items: center; justify-content: space-between; min-height: 26px }
+  h2 { margin: 0; font-size: 17px }
+}

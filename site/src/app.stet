@@ -1,9 +1,11 @@
 import widgets/shortcuts
+import widgets/toasts
 import ./picture/tints
 import ./rules/grid { cell_count }
 import ./state/painting
 import ./state/studio
 import ./views/board { Board }
+import ./views/checks { EarthCheck, SlopeCheck }
 import ./views/commands
 import ./views/map { Region, SiteMap }
 import ./views/masthead { Masthead }
@@ -31,5 +33,10 @@ view Page() {
       </Board>
       <Readout/>
     </main>
+    <aside class="report" aria-label="Report">
+      <SlopeCheck/>
+      <EarthCheck/>
+    </aside>
+    <toasts.ToastList/>
   </div>
 }

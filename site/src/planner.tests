@@ -1,5 +1,5 @@
 // Steps that the page tests share.
-import test_tabs { BrowserTab, css }
+import test_tabs { BrowserTab, css, open_tab, wait }
 
 pub fn point(tab: BrowserTab, column: Int, row: Int) {
   cell = tab.bounding_box(css(".board")).width / 48.0
@@ -22,4 +22,14 @@ pub fn text_of(tab: BrowserTab, selector: Str) -> Text { tab.texts(css(selector)
 pub fn change_at(tab: BrowserTab, column: Int, row: Int) -> Text {
   point(tab, column, row)
   text_of(tab, "#change")
+}
+
+// Digs 200 m³ from square A7 and asks for 100 m³ in D7, on open pasture.
+pub fn small_job() -> BrowserTab {
+  tab = open_tab("/")
+  tab.type("Width", "0")
+  paint(tab, "Lower", [(2, 26), (3, 26)])
+  paint(tab, "Raise", [(13, 26)])
+  wait(1s)
+  tab
 }

@@ -1,7 +1,9 @@
 // The design that's being worked on, with its history. Each finished change is saved.
 import storage
 import extra/undo { History }
+import ../rules/balancing
 import ../rules/brush { Brush }
+import ../rules/easing
 import ../rules/design { Design }
 import ../rules/earthworks { Compaction }
 import ../rules/grid { Cell }
@@ -75,4 +77,26 @@ pub fn go_back() {
 pub fn go_forward() {
   end_stroke()
   if @history.redo(edit @design) { save() }
+}
+
+pub fn set_limit(limit: Limit) {
+  @limit = limit
+  save()
+}
+
+pub fn set_compaction(compaction: Compaction) {
+  @compaction = compaction
+  save()
+}
+
+pub fn ease() { change(it => easing.ease(edit it, @limit)) }
+
+pub fn balance() {
+  change(it => balancing.balance(edit it, @compaction, @limit))
+}
+
+fn change(make: fn(edit Design)) {
+  end_stroke()
+  @history.change(edit @design, make)
+  save()
 }

@@ -1,0 +1,54 @@
+import test_tabs { css, open_tab, wait }
+import ../planner { paint, small_job, text_of }
+
+with test_tabs
+
+test "the ledger and its bars follow the digging and the compaction" {
+  tab = small_job()
+  expect text_of(tab, ".amount") == "200 m³ | 180 m³ | 100 m³ | 80 m³ | 0 m³"
+  expect text_of(tab, "#earth .badge") == "Earth to spare"
+  full = tab.bounding_box(css(".dug span")).width
+  expect tab.bounding_box(css(".surplus span")).width.is_near(full * 0.4, 0.1)
+
+  paint(tab, "Raise", [(14, 26)])
+  tab.type("Lost in compaction", "25")
+  tab.reload()
+  wait(1s)
+  expect text_of(tab, ".amount") == "200 m³ | 150 m³ | 200 m³ | 0 m³ | 50 m³"
+  expect text_of(tab, "#earth .badge") == "Not enough earth"
+}
+
+test "a fence across the site leaves both a surplus and a shortage" {
+  tab = small_job()
+  paint(tab, "Close", [(5, 0), (9, 31)])
+  wait(1s)
+  expect text_of(tab, ".amount") == "200 m³ | 180 m³ | 100 m³ | 180 m³ | 100 m³"
+  expect text_of(tab, "#earth .badge") == "Cut off by closed ground"
+}
+
+test "easing and balancing finish a site, and a stricter limit reopens it" {
+  tab = open_tab("/")
+  tab.click("Ease slopes")
+  tab.click("Balance earth")
+  wait(1s)
+  expect text_of(tab, ".report .badge") == "None too steep | Balanced to within 1%"
+  tab.click("Balance earth")
+  expect tab.has_text(css(".toast"), "as near to balance")
+
+  tab.type("Steepest allowed", "5")
+  hatched = (tab.attribute(css("#map .steep .area"), "d") else "").bytes.count(it => it == 'z')
+  expect text_of(tab, "#slopes .badge") == "{hatched} cells too steep"
+}
+
+test "a pit 4 m deep is hatched with the four cells beside it" {
+  tab = open_tab("/")
+  tab.click("Ease slopes")
+  tab.type("Steepest allowed", "3")
+  tab.type("Width", "0")
+  tab.type("Strength", "200")
+  for _ in 0..2 { paint(tab, "Lower", [(44, 15)]) }
+  expect text_of(tab, "#slopes .badge") == "5 cells too steep"
+  corners = ["440 140", "430 150", "440 150", "450 150", "440 160"]
+  expect tab.attribute(css("#map .steep .area"), "d")
+    == corners.map(it => "M{it}h10v10h-10z").join("")
+}
