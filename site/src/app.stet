@@ -1,15 +1,12 @@
+// A page for reshaping a mine site with only the earth that's on it. rules/ has what must be true,
+// state/ what the planner has done, picture/ the geometry of the drawings, and views/ the markup.
 import widgets/shortcuts
 import widgets/toasts
-import ./picture/tints
-import ./rules/grid { cell_count }
-import ./state/painting
-import ./state/studio
-import ./views/board { Board }
 import ./views/checks { EarthCheck, SlopeCheck }
 import ./views/commands
-import ./views/map { Region, SiteMap }
+import ./views/drawings { Drawings }
+import ./views/hauls { Hauls }
 import ./views/masthead { Masthead }
-import ./views/readout { Readout }
 import ./views/toolbox { Toolbox }
 
 view Page() {
@@ -21,21 +18,11 @@ view Page() {
   >
     <Masthead/>
     <Toolbox/>
-    <main class="drawings">
-      <Board>
-        <SiteMap tints={tints.landform(studio.design, studio.steep)}>
-          <Region name="steep" cells={studio.steep}/>
-          <Region
-            name="brush"
-            cells={List.filled_by(cell_count, cell => painting.brush.covers(painting.cursor, cell))}
-          />
-        </SiteMap>
-      </Board>
-      <Readout/>
-    </main>
+    <Drawings/>
     <aside class="report" aria-label="Report">
       <SlopeCheck/>
       <EarthCheck/>
+      <Hauls/>
     </aside>
     <toasts.ToastList/>
   </div>

@@ -63,3 +63,16 @@ pub fn tree_on(cell: Cell) -> Tree {
     radius: 4.6 + (seed * 3.0).sin(),
   }
 }
+
+// Each bend is rounded inside its own cell, so the curve only touches ground that the route does.
+pub fn curve_along(route: [Cell]) -> Text {
+  points = route.map(middle_of)
+  var path = "M{points[0].x} {points[0].y}"
+  for i in 1..points.size {
+    (bend, halfway) = (points[i - 1], points[i - 1].mix(points[i], 0.5))
+    path.add("Q{bend.x} {bend.y} {halfway.x} {halfway.y}")
+  }
+
+  end = points[points.size - 1]
+  "{path}L{end.x} {end.y}"
+}

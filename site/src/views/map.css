@@ -25,3 +25,6 @@
 .brush .area { fill: rgb(255 255 255 / 0.14) }
 .brush .edge { stroke: white; stroke-width: 1.1 }
 .brush { filter: drop-shadow(0 0 0.8px black) }
+
+.squares path { stroke: rgb(30 50 70 / 0.2); stroke-width: 0.4 }
+.squares text { font-size: 7px; font-weight: 700; text-anchor: middle; fill: #23302a; stroke: #f4f2e8; stroke-width: 2.4; stroke-linejoin: round; paint-order: stroke }

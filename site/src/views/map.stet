@@ -4,6 +4,8 @@ import ../picture/contours { Segment, contours }
 import ../picture/outlines { border, map_height, map_width, squares, tree_on, web }
 import ../picture/relief { Relief, heights_at }
 import ../picture/tints { Color }
+import ../rules/grid { cell_meters }
+import ../rules/schedule { letter, square_cells }
 import ../state/studio
 
 const pixels_per_meter = 3
@@ -34,6 +36,7 @@ pub view SiteMap(tints: List<Color>, children: view()) {
       name="closed"
       cells={studio.design.plots.map(plot => plot.is_closed and not plot.cover.is_barrier)}
     />
+    <Squares/>
     children()
   </svg>
 }
@@ -63,6 +66,22 @@ view Hatching() {
       <path d="M0 0L5 5M5 0L0 5"/>
     </pattern>
   </defs>
+}
+
+// The lettered and numbered grid that the schedule refers to.
+view Squares() {
+  side = square_cells * cell_meters
+
+  <g class="squares">
+    for east in 0..map_width / side {
+      <path d="M{east * side} 0v{map_height}"/>
+      <text x={east * side + side / 2} y="7.6">"{letter(east)}"</text>
+    }
+    for south in 0..map_height / side {
+      <path d="M0 {south * side}h{map_width}"/>
+      <text x="5" y={south * side + side / 2 + 3}>"{south + 1}"</text>
+    }
+  </g>
 }
 
 view Landmarks() {

@@ -1,4 +1,5 @@
 // The figures for the cell under the brush.
+import ../rules/schedule { square_of }
 import ../rules/slopes { gradient }
 import ../state/painting
 import ../state/studio
@@ -8,7 +9,7 @@ pub view Readout() {
   slope = gradient(studio.heights, painting.cursor)
 
   <p class="readout">
-    <strong>{plot.cover.label}</strong>
+    <strong>"{square_of(painting.cursor).name()} · {plot.cover.label}"</strong>
     <span id="height">"Height {meters(plot.height)}"</span>
     <span id="change">
       if plot.rise() == 0 {

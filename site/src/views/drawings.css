@@ -1,0 +1,11 @@
+.layers { display: flex; flex-wrap: wrap; align-items: center; justify-content: space-between; gap: 4px 12px; margin-bottom: 8px }
+.drawings :global([role=tabpanel]) { margin: 0; padding: 0 }
+
+.key { display: flex; gap: 10px; margin: 0; padding: 0; list-style: none; font-size: 12px }
+.key li { display: flex; align-items: center; gap: 4px; margin: 0 }
+.key li::before { content: ""; width: 12px; height: 12px; border: 1px solid var(--ink); background: var(--pattern, var(--ink)) }
+.cut { --ink: var(--cut) }
+.fill { --ink: var(--fill) }
+.steep { --ink: var(--steep); --pattern: repeating-linear-gradient(135deg, var(--ink) 0 1px, transparent 1px 3px) }
+.locked { --ink: currentColor; --pattern: radial-gradient(var(--ink) 1px, transparent 1.3px) 0 0 / 5px 5px }
+.closed { --ink: #8a4cc2 }
