@@ -15,9 +15,9 @@ data Line { name: Text, volume: Int, distance: Int? = none }
 pub Line is fields.Fields
 
 const columns = [
-  data_table.column("name", "Squares"),
-  data_table.column("volume", "Volume"),
-  data_table.column("distance", "Distance"),
+  data_table.column("name", "Squares", width: 124),
+  data_table.column("volume", "Volume", width: 96),
+  data_table.column("distance", "Distance", width: 92),
 ]
 
 pub view Hauls() {
