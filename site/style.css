@@ -72,3 +72,15 @@ output { color: var(--muted-foreground); font-weight: normal }
   header { display: flex; align-items: center; justify-content: space-between; min-height: 26px }
   h2 { margin: 0; font-size: 17px }
 }
+
+.inset {
+  display: flex;
+  flex-direction: column;
+  margin: 0;
+  overflow: hidden;
+  border: 1px solid var(--border);
+  border-radius: 6px;
+  background: var(--card);
+
+  figcaption { margin: 0; padding: 5px 8px 0; font-size: 12px; color: var(--foreground) }
+}

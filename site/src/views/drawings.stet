@@ -9,6 +9,7 @@ import ./arrows { Arrows }
 import ./board { Board }
 import ./map { Region, SiteMap }
 import ./readout { Readout }
+import ./section { Section }
 
 pub view Drawings() {
   <main class="drawings">
@@ -28,6 +29,9 @@ pub view Drawings() {
       <Board><LayeredMap/></Board>
     </tabs.Panel>
     <Readout/>
+    <div class="insets">
+      <Section/>
+    </div>
   </main>
 }
 
