@@ -7,6 +7,7 @@
   --spacing: 3.5px;
   --font-heading: "Iowan Old Style", "Palatino Linotype", Palatino, Georgia, serif;
   --desk: light-dark(#f1eee5, #171815);
+  --sky: linear-gradient(light-dark(#c9dfea, #16222c), light-dark(#f6f1e2, #30362f));
   --cut: #cd6818;
   --fill: #2670b2;
   --steep: #f0392b;
@@ -29,11 +30,17 @@ body { background: var(--desk) }
   p { flex: 1 1 16rem; margin: 0 }
 }
 
-.drawings { grid-area: drawings; min-width: 0; padding: 10px 16px }
+.drawings { grid-area: drawings; min-width: 0; padding: 8px 16px }
+
+/* The padding narrows the drawings until they fit the height of the window. */
+@media (width >= 1000px) {
+  .drawings { overflow-y: auto; padding-inline: max(16px, (100% - max(620px, 114dvh - 190px)) / 2) }
+}
 
 .board {
   position: relative;
   aspect-ratio: 3 / 2;
+  background: var(--sky);
   overflow: hidden;
   border-radius: 6px;
   box-shadow: 0 1px 6px rgb(0 0 0 / 0.25);

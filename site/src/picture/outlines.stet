@@ -1,6 +1,8 @@
 // SVG paths over the map, whose units are meters.
 import vectors { vec2 }
-import ../rules/grid { Cell, cell_meters, column_of, columns, neighbors, row_of, rows }
+import ../rules/grid {
+  Cell, cell_meters, column_of, columns, nearest_cell, neighbors, row_of, rows,
+}
 import ./relief { Point }
 
 pub const map_width = columns * cell_meters
@@ -8,6 +10,18 @@ pub const map_height = rows * cell_meters
 
 pub fn middle_of(cell: Cell) -> Point {
   vec2(F64(column_of(cell)) + 0.5, F64(row_of(cell)) + 0.5).scale(F64(cell_meters))
+}
+
+pub fn is_on_site(at: Point) -> Bool {
+  0.0 <= at.x < F64(map_width) and 0.0 <= at.y < F64(map_height)
+}
+
+// A point that's off the site gives the nearest cell on its edge.
+pub fn cell_under(at: Point) -> Cell {
+  nearest_cell(
+    at.x.to_int_clamped(0, map_width) / cell_meters,
+    at.y.to_int_clamped(0, map_height) / cell_meters,
+  )
 }
 
 fn corner_of(cell: Cell) -> (Int, Int) {

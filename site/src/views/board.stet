@@ -1,8 +1,10 @@
 // The surface that's painted on, by a pointer or by the keys.
+import vectors { vec2 }
 import ../picture/outlines { map_width }
 import ../rules/grid { cell_meters, nearest_cell, Cell }
 import ../state/painting
 import ../state/studio
+import ../state/viewing
 
 pub view Board(children: view()) {
   // A stroke belongs to the pointer that began it, or to none if a key did.
@@ -11,12 +13,12 @@ pub view Board(children: view()) {
   fn press(event: PointerEvent) {
     if event.button != 0 or studio.is_painting { return }
     @holder = event.id
-    painting.press(cell_under(event))
+    painting.press(cell_under(event) else return)
   }
 
   fn follow(event: PointerEvent) {
     if studio.is_painting and @holder != event.id { return }
-    painting.move_to(cell_under(event))
+    painting.move_to(cell_under(event) else return)
   }
 
   fn press_key(event: KeyEvent) {
@@ -53,10 +55,6 @@ pub view Board(children: view()) {
   </div>
 }
 
-fn cell_under(event: PointerEvent) -> Cell {
-  cells_per_pixel = F64(map_width / cell_meters) / event.width
-  nearest_cell(
-    (event.x * cells_per_pixel).floor().to_int_clamped(),
-    (event.y * cells_per_pixel).floor().to_int_clamped(),
-  )
+fn cell_under(event: PointerEvent) -> Cell? {
+  viewing.cell_seen_at(vec2(event.x, event.y).scale(F64(map_width) / event.width))
 }

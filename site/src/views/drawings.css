@@ -9,3 +9,11 @@
 .steep { --ink: var(--steep); --pattern: repeating-linear-gradient(135deg, var(--ink) 0 1px, transparent 1px 3px) }
 .locked { --ink: currentColor; --pattern: radial-gradient(var(--ink) 1px, transparent 1.3px) 0 0 / 5px 5px }
 .closed { --ink: #8a4cc2 }
+
+.insets { display: grid; grid-template-columns: 13fr 7fr; gap: 10px }
+.preview { justify-content: center; padding: 0; background: var(--sky) }
+.preview :global(canvas) { width: 100% }
+@media (width < 600px) {
+  .insets { grid-template-columns: 1fr }
+  .preview { display: none }
+}

@@ -8,6 +8,8 @@ import ../state/viewing { Layer }
 import ./arrows { Arrows }
 import ./board { Board }
 import ./map { Region, SiteMap }
+import ./model { Model }
+import ./model_controls { BrushRing, ModelControls }
 import ./readout { Readout }
 import ./section { Section }
 
@@ -26,11 +28,29 @@ pub view Drawings() {
       <Key/>
     </div>
     <tabs.Panel id="layers">
-      <Board><LayeredMap/></Board>
+      <Board>
+        if viewing.layer == :model {
+          <Model detail={3}/>
+          <BrushRing/>
+        } else {
+          <LayeredMap/>
+        }
+      </Board>
     </tabs.Panel>
     <Readout/>
     <div class="insets">
       <Section/>
+      if viewing.layer == :model {
+        <ModelControls/>
+      } else {
+        <button
+          class="plain inset preview"
+          aria-label="Open the model"
+          on.click={viewing.show(:model)}
+        >
+          <Model detail={1}/>
+        </button>
+      }
     </div>
   </main>
 }

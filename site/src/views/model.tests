@@ -1,0 +1,47 @@
+import test_tabs { BrowserTab, TestColor, css, open_tab, wait }
+import ../planner { text_of }
+
+with test_tabs
+
+// Where a point just under the top of Blackrigg's great tip is on the board, in pixels.
+fn summit(tab: BrowserTab, degrees: Int = 24) -> Point {
+  Camera(degrees)
+    .project(vec2(155.0, 135.0), 57.0)
+    .scale(tab.bounding_box(css(".board")).width / 480.0)
+}
+
+fn summit_color(tab: BrowserTab) -> TestColor {
+  tab.color_at(css("#model"), summit(tab).x, summit(tab).y)
+}
+
+test "the tip is red until it's eased, and playing the change goes from gray to green" {
+  set_time_limit(120s)
+  tab = open_tab("/")
+  tab.set_frame_rate(2)
+  tab.click("Open the model")
+  expect summit_color(tab).r > summit_color(tab).g + 30
+  tab.click("Ease slopes")
+  finished = summit_color(tab)
+  expect finished.g > finished.r
+
+  tab.click("Play the change")
+  expect 0 < summit_color(tab).r - summit_color(tab).g < 10
+  wait(5s)
+  expect summit_color(tab) == finished
+}
+
+test "the model can be turned and painted on, which shows the whole design again" {
+  tab = open_tab("/")
+  tab.click("3D model")
+  tab.type("Turn", "-120")
+  tab.point_at(css(".board"), summit(tab, -120).x, summit(tab, -120).y)
+  for _ in 0..2 {
+    tab.pointer_down()
+    tab.pointer_up()
+    expect tab.value("Survey to design") == "100"
+    tab.press_in("Survey to design", "left")
+    expect tab.value("Survey to design") == "99"
+  }
+
+  expect text_of(tab, ".readout strong, #change") == "D4 · Spoil | Cut 2.00 m"
+}
