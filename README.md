@@ -15,8 +15,9 @@ It's written in Stet, whose pages are experimental, and has only been tried in C
 2. **Lock** ground to keep its height, and **Close** ground to keep trucks off it.
 3. Dig as much as you fill, allowing for compaction. **Balance earth** makes up the difference.
 4. Pick a haul from the list to trace it on the map, or download the list as CSV.
+5. Open the **3D model** to turn the site, paint on it, or play the change from survey to design.
 
-Your work on each site is saved in the browser.
+Your work on each site is saved in the browser. Help lists the keys.
 
 ## How it measures
 
@@ -26,7 +27,7 @@ The brief left these open.
 - A cell is too steep if the slope to any of its eight neighbors is over the limit. A diagonal counts as 14 m.
 - Trucks step from a cell to any of those neighbors, and can't cut the corner of a closed one. Their distances are on the flat, and take no account of climbing.
 - The boundary, woods, water, tracks and buildings are always locked. Woods, water and buildings are always closed too. Ground that's only locked can be driven over.
-- Your own lock holds a cell at the height that it has then. Undo and Redo bring back a whole design, with the locks that it had.
+- Your own lock holds a cell at the height that it has then. Undo and Redo bring back a whole design, with the locks that it had, and Start again takes your locks off.
 - Ground that's only closed can be reshaped, but no truck can reach it, so its cut is surplus and its fill a shortage.
 - Hauls, surplus and shortage are volumes after compaction. They're exact to 0.01 m³ in the CSV, and rounded on the page.
 - Hauls are found from cell to cell, and listed by 40 m map squares, with the distance averaged by volume. Each line's arrow follows its busiest route, and tracing it shows them all.
@@ -52,4 +53,4 @@ The brief left these open.
 
 In site/src, rules/ has the rules and their proofs, state/ what the planner has done, picture/ the geometry of the drawings, and views/ the markup.
 
-It uses Stet's look, data table, tabs, toasts, shortcuts, icons and undo. It leaves out extra/zoomable, whose drag pans where this page's has to paint; extra/panes, since the columns have to stack on a phone; and tooltips and menus, since every control shows its own name and the choice of site is a plain select.
+It uses Stet's look, data table, dialogs, tabs, toasts, shortcuts, icons and undo. It leaves out extra/zoomable, whose drag pans where this page's has to paint; extra/panes, since the columns have to stack on a phone; and tooltips and menus, since every control shows its own name and the choice of site is a plain select.

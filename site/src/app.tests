@@ -101,3 +101,29 @@ test "two tabs share their work, and neither can undo the other's" {
   paint(first, "Lower", [(9, 9)])
   expect second.is_enabled("Undo") and change_at(second, 9, 9) == "Cut 1.00 m"
 }
+
+test "starting again asks first, and can be undone" {
+  tab = open_tab("/")
+  paint(tab, "Lower", [(9, 9)])
+  tab.click("Start again")
+  tab.click("Cancel")
+  expect change_at(tab, 9, 9) == "Cut 1.00 m"
+  tab.click("Start again")
+  tab.click("Clear my work")
+  wait(1s)
+  expect change_at(tab, 9, 9) == "Unchanged" and tab.is_visible("Nothing moved yet")
+  tab.click("Undo")
+  expect change_at(tab, 9, 9) == "Cut 1.00 m"
+}
+
+test "the page and its help fit a phone" {
+  tab = open_tab("/")
+  tab.resize(390, 800)
+  tab.click("Ease slopes")
+  wait(1s)
+  expect not tab.overflows_horizontally(css("html, .schedule"))
+  tab.click("Help")
+  expect not tab.overflows_horizontally(css("dialog"))
+  tab.press("escape")
+  expect tab.count(css("dialog")) == 0
+}

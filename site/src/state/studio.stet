@@ -100,3 +100,6 @@ fn change(make: fn(edit Design)) {
   @history.change(edit @design, make)
   save()
 }
+
+// Goes back to the survey, without the planner's locks and closures.
+pub fn start_again() { change(it => it = @site.surveyed()) }

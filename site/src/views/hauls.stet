@@ -9,6 +9,7 @@ import ../state/hauling
 import ../state/studio
 import ../state/viewing
 import ./figures { cubic_meters }
+import ./help { Brief }
 
 // A surplus or a shortage has no distance.
 data Line { name: Text, volume: Int, distance: Int? = none }
@@ -43,9 +44,8 @@ view Schedule(plan: Plan) {
   live table = data_table.table(@lines, line => line.name, columns, is_paged: false)
 
   if @lines.is_empty() {
-    <p class="muted">
-      "Dig in one place and fill in another, or press Ease slopes. Each load is then given its shortest way round closed ground, and listed here."
-    </p>
+    <p class="muted">"There's nothing to haul yet. Here is the job."</p>
+    <Brief/>
     return
   }
 

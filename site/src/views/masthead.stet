@@ -1,8 +1,12 @@
 import icons { Icon }
+import widgets/dialog
 import ../rules/sites { Site }
 import ../state/studio
+import ./help { Help }
 
 pub view Masthead() {
+  var shows_help = false
+
   <header class="masthead">
     <h1>"Regrading a Spoil Heap"</h1>
     <select aria-label="Site" value={studio.site} on.change={studio.open_site(value)}>
@@ -16,6 +20,22 @@ pub view Masthead() {
       <button class="ghost" disabled={not studio.history.can_redo()} on.click={studio.go_forward()}>
         <Icon name={icons.redo_2}/>"Redo"
       </button>
+      <button class="ghost" on.click={await ask_to_start_again()}>"Start again"</button>
+      <button class="ghost" on.click={@shows_help = true}>"Help"</button>
     </div>
   </header>
+  <dialog.ConfirmDialog/>
+  if @shows_help { <Help on.close={@shows_help = false}/> }
+}
+
+fn ask_to_start_again() {
+  detail = "This takes off your locks and closures, and puts the ground back as it was surveyed."
+  if await dialog.confirm(
+    "Start {studio.site.title} again?",
+    detail: detail,
+    accept: "Clear my work",
+    is_destructive: true,
+  ) {
+    studio.start_again()
+  }
 }

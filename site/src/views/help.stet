@@ -1,0 +1,36 @@
+import widgets/dialog
+import widgets/shortcuts
+import ./commands { commands }
+
+pub view Brief() {
+  <ol>
+    <li>
+      <strong>"Make it safe. "</strong>
+      "Drag over the site to reshape it until nothing is red, or press Ease slopes."
+    </li>
+    <li>
+      <strong>"Use what's here. "</strong>
+      "No earth comes in or goes out, so dig enough to supply your fill, and no more."
+    </li>
+    <li>
+      <strong>"Keep hauls short. "</strong>
+      "Each load is routed round closed ground, and listed by its map squares."
+    </li>
+  </ol>
+}
+
+pub view Help(on.close) {
+  <dialog.Dialog aria-label="How it works" on.close={on.close()}>
+    <h2 tabindex="-1" autofocus>"How it works"</h2>
+    <Brief/>
+    <p>
+      "A cell is 10 m across, a map square is 40 m, and contours are 2 m apart. The model and the section exaggerate heights. Hauls are measured after compaction."
+    </p>
+    <p>"When the site has the focus, the arrow keys move the brush and Space paints."</p>
+    <details>
+      <summary>"More keys"</summary>
+      <shortcuts.Sheet commands={commands}/>
+    </details>
+    <footer><button class="primary" on.click={on.close()}>"Back to the site"</button></footer>
+  </dialog.Dialog>
+}
