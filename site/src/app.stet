@@ -2,12 +2,15 @@
 // state/ what the planner has done, picture/ the geometry of the drawings, and views/ the markup.
 import widgets/shortcuts
 import widgets/toasts
+import ./state/solver { Solver, WorkerSolver }
 import ./views/checks { EarthCheck, SlopeCheck }
 import ./views/commands
 import ./views/drawings { Drawings }
 import ./views/hauls { Hauls }
 import ./views/masthead { Masthead }
 import ./views/toolbox { Toolbox }
+
+with Solver = WorkerSolver {}
 
 view Page() {
   var listener = shortcuts.Listener()

@@ -1,8 +1,7 @@
 import ./earthworks { Earthworks }
 import ./easing { ease }
-import ./fields { field_with }
+import ./fields { best_plan, field_with }
 import ./grid { cell_at, rows }
-import ./matching { best_plan }
 import ./sites { Site }
 import ./slopes { steep_cells }
 

@@ -1,6 +1,10 @@
 // Small designs for tests, whose answers can be worked out by hand.
 import ./design { Design, Sample }
+import ./earthworks { Earthworks }
+import ./flow
 import ./grid { cell_at, cell_count }
+import ./matching { checked_plan }
+import ./plan { Plan }
 
 // Level pasture, 20 m above the datum.
 pub fn level_field() -> Design {
@@ -14,4 +18,9 @@ pub fn field_with(changes: [(Int, Int, Int)]) -> Design {
   for (column, row, rise) in changes { heights[cell_at(column, row)] = 2000 + rise }
   design.reshape(heights)
   design
+}
+
+// The plan that the page would show.
+pub fn best_plan(works: Earthworks) -> Plan {
+  checked_plan(works, flow.propose(works)) else panic("the flow's proposal failed its check")
 }

@@ -12,6 +12,7 @@ import ./routes { can_step }
 
 // `is_starved` marks the cells that are joined to a shortage, and so have no earth to spare.
 pub data Proposal { hauls: List<Haul>, prices: List<i32>, is_starved: List<Bool> }
+  where prices.size == cell_count and is_starved.size == cell_count
 
 type Market {
   open_neighbors: List<List<Cell>>,

@@ -1,7 +1,7 @@
 // Matches cuts to fills. The flow proposes the hauls, and proved code checks them.
 import ./certificate { Certificate, haulage_of, is_best, volume_of }
 import ./earthworks { Earthworks }
-import ./flow
+import ./flow { Proposal }
 import ./plan { Plan }
 
 // The rival places no more earth, and if it places as much, it hauls at least as far.
@@ -11,16 +11,18 @@ spec fn is_no_better(rival: Plan, plan: Plan) -> Bool {
       and haulage_of(rival.hauls) >= haulage_of(plan.hauls))
 }
 
-pub fn best_plan(works: Earthworks) -> Plan {
-  claim result.works == works
-  claim every rival: Plan {
-    if rival.works == works { is_no_better(rival, result) }
+// It's none if a haul can't be made, or if the prices don't show that the hauls are the best.
+pub fn checked_plan(works: Earthworks, proposal: Proposal) -> Plan? {
+  claim if result is some(best) { best.works == works }
+  claim if result is some(best) {
+    every rival: Plan {
+      if rival.works == works { is_no_better(rival, best) }
+    }
   }
 
-  proposal = flow.propose(works)
   var plan = Plan(works)
   for haul in proposal.hauls {
-    if not plan.book(haul) { panic("the flow proposed a haul that can't be made") }
+    if not plan.book(haul) { return none }
   }
 
   // If hauling is free, the most profitable plan is the one that places the most.
@@ -31,9 +33,7 @@ pub fn best_plan(works: Earthworks) -> Plan {
   }
 
   shortest = Certificate { prices: proposal.prices, reward: proposal.prices.max() else 0, rate: 1 }
-  if not (fullest.supports(plan) and shortest.supports(plan)) {
-    panic("the flow's prices don't show that its hauls are the best")
-  }
+  if not (fullest.supports(plan) and shortest.supports(plan)) { return none }
 
   prove every rival: Plan {
     if rival.works == works { is_no_better(rival, plan) }

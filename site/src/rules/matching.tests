@@ -1,6 +1,6 @@
 import graph
 import ./design { Design }
-import ./fields { field_with }
+import ./fields { best_plan, field_with }
 import ./grid { cell_at, cell_count, rows }
 import ./routes { meters_along }
 

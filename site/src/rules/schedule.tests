@@ -1,6 +1,5 @@
 import ./earthworks { Earthworks }
-import ./fields { field_with }
-import ./matching { best_plan }
+import ./fields { best_plan, field_with }
 
 expect square_of(0).name() == "A1" and square_of(cell_count - 1).name() == "L8"
 

@@ -1,9 +1,9 @@
 // The plan for the design, which is worked out in a worker after each change.
-import worker
 import ../rules/earthworks { Earthworks }
-import ../rules/matching { best_plan }
+import ../rules/matching { checked_plan }
 import ../rules/plan { Plan }
 import ../rules/schedule { Movement }
+import ./solver { Solver }
 import ./studio
 
 var latest: Plan? = none
@@ -26,6 +26,10 @@ task match_cuts_to_fills {
 
   wanted = @works
   @has_failed = false
-  @latest = await worker.run(() => best_plan(wanted))
+  @latest = match await Solver.propose(wanted) {
+    :proposed(proposal) => checked_plan(wanted, proposal)
+    else => none
+  }
+
   @has_failed = @latest is none
 }

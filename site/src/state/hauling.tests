@@ -1,0 +1,43 @@
+import test_tabs { css, wait }
+import ../planner { paint, small_job, text_of }
+import ../rules/flow
+import ../rules/grid { cell_at, cell_count }
+
+const gate = cell_at(8, 26)
+
+// What goes wrong once the gate, which is on the small job's route, has been closed.
+type FaultySolver = gives_up | misprices | hauls_nothing | drives_through
+
+FaultySolver is Solver {
+  fn propose(self, works: Earthworks) -> Solver.propose {
+    var proposal = flow.propose(works)
+    if not works.closed[gate] { return :proposed(proposal) }
+    match self {
+      :gives_up => return :failed
+      :misprices => proposal.prices.fill(0)
+      :hauls_nothing => proposal.hauls.clear()
+      :drives_through =>
+        proposal = flow.propose(Earthworks { ..works, closed: List.filled(cell_count, false) })
+    }
+
+    :proposed(proposal)
+  }
+}
+
+test "if the solver goes wrong, the page shows an error and no plan, until the design changes"
+    with test_tabs, Solver = FaultySolver.all[each(0..4)] {
+  tab = small_job()
+  tab.click("Cut, fill and hauls")
+  plan_parts = css(".road, .schedule, #earth .badge")
+  expect tab.count(plan_parts) == 3 and tab.is_enabled("Download CSV")
+
+  paint(tab, "Close", [(8, 26)])
+  wait(1s)
+  expect text_of(tab, "#hauls [role=alert]")
+    == "The hauls couldn't be worked out. Reload the page to try again."
+  expect tab.count(plan_parts) == 0 and tab.is_disabled("Download CSV")
+
+  tab.click("Undo")
+  wait(1s)
+  expect text_of(tab, "#hauls > p") == "100 m³ is hauled 101 m on average."
+}
