@@ -1,5 +1,9 @@
 // Steps that the page tests share.
-import test_tabs { BrowserTab, css, open_tab, wait }
+import json
+import test_tabs { BrowserTab, css, open_blank_tab, open_tab, wait }
+import ./rules/design { Design }
+import ./rules/saved { Saved, Scheme }
+import ./rules/sites { Site }
 
 pub fn point(tab: BrowserTab, column: Int, row: Int) {
   cell = tab.bounding_box(css(".board")).width / 48.0
@@ -30,6 +34,17 @@ pub fn small_job() -> BrowserTab {
   tab.type("Width", "0")
   paint(tab, "Lower", [(2, 26), (3, 26)])
   paint(tab, "Raise", [(13, 26)])
+  wait(1s)
+  tab
+}
+
+// Opens the page as if this design had been saved on an earlier visit, and waits for its hauls.
+pub fn open_design(site: Site, design: Design) -> BrowserTab {
+  var kept = Saved { last_site: site }
+  kept.schemes[site] = Scheme(design)
+  tab = open_blank_tab()
+  tab.store(:local, "regrading", json.encode(kept))
+  tab.visit("/")
   wait(1s)
   tab
 }

@@ -1,10 +1,12 @@
-// Small designs for tests, whose answers can be worked out by hand.
+// Designs and plans that the tests share.
 import ./design { Design, Sample }
 import ./earthworks { Earthworks }
+import ./easing { ease }
 import ./flow
-import ./grid { cell_at, cell_count }
+import ./grid { Cell, cell_at, cell_count, cells_toward }
 import ./matching { checked_plan }
 import ./plan { Plan }
+import ./sites { Site }
 
 // Level pasture, 20 m above the datum.
 pub fn level_field() -> Design {
@@ -17,6 +19,23 @@ pub fn field_with(changes: [(Int, Int, Int)]) -> Design {
   var heights = design.heights()
   for (column, row, rise) in changes { heights[cell_at(column, row)] = 2000 + rise }
   design.reshape(heights)
+  design
+}
+
+// Closes the ground in a straight line from each post to the next.
+pub fn fence(edit design: Design, posts: [Cell]) {
+  design.set_closed(posts[0], true)
+  for i in 1..posts.size {
+    for cell in cells_toward(posts[i - 1], posts[i]) { design.set_closed(cell, true) }
+  }
+}
+
+// A whole site's work, with a fence for hauls to go round, and one that cuts off the west.
+pub fn eased_and_fenced(site: Site) -> Design {
+  var design = site.surveyed()
+  ease(edit design, 4)
+  fence(edit design, [cell_at(19, 5), cell_at(16, 21)])
+  fence(edit design, [cell_at(5, 0), cell_at(8, 31)])
   design
 }
 

@@ -1,6 +1,5 @@
 // A plan has a thousand or so hauls from cell to cell. For people to read, they're gathered by the
 // squares of the map's grid, which have names such as D4.
-import csv
 import ./earthworks { Volume }
 import ./grid { Cell, cell_count, column_of, row_of }
 import ./plan { Haul, Plan }
@@ -18,6 +17,20 @@ pub fn letter(east: Int) -> Char { Char(u8(Int('A') + east)) }
 
 pub fn Square.name(self) -> Text { "{letter(@east)}{@south + 1}" }
 
+pub spec fn total_in(volumes: [Volume], square: Square) -> Int {
+  require volumes.size == cell_count
+
+  range_list(0, cell_count).sum(cell => if square_of(cell) == square { volumes[cell] } else { 0 })
+}
+
+pub spec fn hauled_from(hauls: [Haul], square: Square) -> Int {
+  hauls.sum(haul => if square_of(haul.from()) == square { haul.volume } else { 0 })
+}
+
+pub spec fn hauled_to(hauls: [Haul], square: Square) -> Int {
+  hauls.sum(haul => if square_of(haul.to()) == square { haul.volume } else { 0 })
+}
+
 // All the hauls from one square to another.
 pub data Movement { from: Square, to: Square, volume: Int = 0, hauls: List<Haul> = [] }
 
@@ -25,16 +38,37 @@ pub fn Movement.name(self) -> Text { "{@from.name()} to {@to.name()}" }
 
 pub fn movements(hauls: [Haul]) -> List<Movement> {
   claim result.sum(it => it.volume) == hauls.sum(it => it.volume)
+  claim every square: Square {
+    result.sum(it => if it.from == square { it.volume } else { 0 }) == hauled_from(hauls, square)
+  }
+
+  claim every square: Square {
+    result.sum(it => if it.to == square { it.volume } else { 0 }) == hauled_to(hauls, square)
+  }
 
   var gathered = Map<(Square, Square), Movement>()
-  for haul in hauls {
+  for done, haul in hauls {
+    invariant every ends, it in gathered { ends == (it.from, it.to) }
+    invariant gathered.values().sum(it => it.volume) == hauls[..done].sum(it => it.volume)
+    invariant every square: Square {
+      gathered.values().sum(it => if it.from == square { it.volume } else { 0 })
+        == hauled_from(hauls[..done], square)
+    }
+
+    invariant every square: Square {
+      gathered.values().sum(it => if it.to == square { it.volume } else { 0 })
+        == hauled_to(hauls[..done], square)
+    }
+
     (from, to) = (square_of(haul.from()), square_of(haul.to()))
     edit movement = gathered.get_or_insert((from, to), Movement { from, to })
     movement.volume += haul.volume
     movement.hauls.push(haul)
   }
 
-  gathered.values().sorted_by(it => -it.volume)
+  sorted = gathered.values().sorted_by(it => -it.volume)
+  proof permutation_sum(sorted, gathered.values(), it => it.volume)
+  sorted
 }
 
 // Volume times distance, which is what the matching makes as small as it can.
@@ -50,9 +84,15 @@ pub fn mean_meters(hauls: [Haul]) -> Int {
 pub fn by_square(volumes: [Volume]) -> Map<Square, Int> {
   require volumes.size == cell_count
   claim result.values().sum() == volumes.sum()
+  claim every square: Square { (result.get(square) else 0) == total_in(volumes, square) }
 
   var totals = Map<Square, Int>()
   for cell, volume in volumes {
+    invariant every square: Square {
+      (totals.get(square) else 0) == range_list(0, cell)
+        .sum(done => if square_of(done) == square { volumes[done] } else { 0 })
+    }
+
     if volume > 0 { totals.get_or_insert(square_of(cell), 0) += volume }
   }
 
@@ -63,29 +103,3 @@ pub fn by_square(volumes: [Volume]) -> Map<Square, Int> {
 pub fn is_balanced(plan: Plan) -> Bool {
   (plan.surplus.sum() + plan.shortage.sum()) * 100 <= plan.placed()
 }
-
-pub fn as_csv(plan: Plan) -> Text {
-  var sheet = csv.Writer.for_people(',')
-  sheet.write_row(["Item", "From", "To", "Compacted volume (m3)", "Distance (m)"])
-  for it in movements(plan.hauls) {
-    sheet.write_row([
-      "Haul",
-      it.from.name(),
-      it.to.name(),
-      exact(it.volume),
-      "{mean_meters(it.hauls)}",
-    ])
-  }
-
-  for square, volume in by_square(plan.surplus) {
-    sheet.write_row(["Surplus", square.name(), "", exact(volume), ""])
-  }
-
-  for square, volume in by_square(plan.shortage) {
-    sheet.write_row(["Shortage", "", square.name(), exact(volume), ""])
-  }
-
-  sheet.take_text()
-}
-
-fn exact(volume: Int) -> Text { "{volume / 100}.{(volume % 100).zero_pad(2)}" }

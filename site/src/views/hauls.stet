@@ -3,17 +3,18 @@ import browser
 import fields
 import icons { Icon }
 import extra/data_table
+import ../rules/listing { as_csv, lines_of }
 import ../rules/plan { Plan }
-import ../rules/schedule { as_csv, by_square, mean_meters }
+import ../rules/schedule { mean_meters }
 import ../state/hauling
 import ../state/studio
 import ../state/viewing
 import ./figures { cubic_meters }
 import ./help { Brief }
 
-// A surplus or a shortage has no distance.
-data Line { name: Text, volume: Int, distance: Int? = none }
-pub Line is fields.Fields
+// A line of the listing, with the fields that the table sorts by.
+data Row { name: Text, volume: Int, distance: Int? }
+pub Row is fields.Fields
 
 const columns = [
   data_table.column("name", "Squares", width: 124),
@@ -40,10 +41,11 @@ pub view Hauls() {
 }
 
 view Schedule(plan: Plan) {
-  live lines = lines_of(plan)
-  live table = data_table.table(@lines, line => line.name, columns, is_paged: false)
+  live rows =
+    lines_of(plan).map(it => Row { name: it.name(), volume: it.volume, distance: it.distance })
+  live table = data_table.table(@rows, row => row.name, columns, is_paged: false)
 
-  if @lines.is_empty() {
+  if @rows.is_empty() {
     <p class="muted">"There's nothing to haul yet. Here is the job."</p>
     <Brief/>
     return
@@ -60,40 +62,28 @@ view Schedule(plan: Plan) {
     }
   </p>
   <data_table.Table table={@table} label="Hauls" cards={false} class="schedule">
-    view cell(line, field) {
+    view cell(row, field) {
       match field {
-        "name" => <Name line={line}/>
-        "volume" => "{cubic_meters(line.volume)}"
-        else => if line.distance is some(meters) { "{meters} m" }
+        "name" => <Name row={row}/>
+        "volume" => "{cubic_meters(row.volume)}"
+        else => if row.distance is some(meters) { "{meters} m" }
       }
     }
   </data_table.Table>
 }
 
-view Name(line: Line) {
-  if line.distance is none {
-    <em>{line.name}</em>
+view Name(row: Row) {
+  if row.distance is none {
+    <em>{row.name}</em>
   } else {
     <button
       class="link row-link"
-      aria-pressed={viewing.traced?.name() == line.name}
-      on.click={viewing.toggle_trace(line.name)}
+      aria-pressed={viewing.traced?.name() == row.name}
+      on.click={viewing.toggle_trace(row.name)}
     >
-      {line.name}
+      {row.name}
     </button>
   }
-}
-
-fn lines_of(plan: Plan) -> List<Line> {
-  hauling.movements.map(it => Line {
-    name: it.name(),
-    volume: it.volume,
-    distance: mean_meters(it.hauls),
-  })
-    + by_square(plan.surplus)
-      .map((square, volume) => Line { name: "Surplus at {square.name()}", volume })
-    + by_square(plan.shortage)
-      .map((square, volume) => Line { name: "Shortage at {square.name()}", volume })
 }
 
 fn download() {

@@ -1,5 +1,9 @@
-import test_tabs { css, wait }
-import ../planner { paint, point, small_job, text_of }
+import test_tabs { BrowserTab, css, wait }
+import ../planner { open_design, paint, point, small_job, text_of }
+import ../rules/earthworks { Earthworks }
+import ../rules/fields as designs { best_plan, eased_and_fenced }
+import ../rules/grid { cell_at }
+import ../rules/sites { Site }
 
 with test_tabs
 
@@ -41,4 +45,51 @@ test "fill on closed ground is listed as a shortage" {
   expect text_of(tab, "tbody tr:has(td *)") == "Surplus at A7 180 m³ | Shortage at D7 100 m³"
   tab.click("Download CSV")
   expect tab.downloads()[0].text().lines()[1..] == ["Surplus,A7,,180.00,", "Shortage,,D7,100.00,"]
+}
+
+test "a centimeter's haul, surplus and shortage are all listed" {
+  var design = Site.blackrigg.surveyed()
+  var heights = design.heights()
+  for (column, rise) in [(2, -1), (5, 1), (9, -1)] { heights[cell_at(column, 26)] += rise }
+  design.reshape(heights)
+  design.set_closed(cell_at(9, 26), true)
+
+  tab = open_design(:blackrigg, design)
+  expect all_rows(tab) == ["A7 to B7 < 1 m³ 30 m", "Surplus at C7 < 1 m³", "Shortage at B7 < 1 m³"]
+  tab.click("Download CSV")
+  expect tab.downloads()[0].text().lines() == [
+    "Item,From,To,Compacted volume (m3),Distance (m)",
+    "Haul,A7,B7,0.90,30",
+    "Surplus,C7,,0.90,",
+    "Shortage,,B7,0.10,",
+  ]
+}
+
+test "the table and the CSV have every line of a whole site's plan" {
+  set_time_limit(120s)
+  design = eased_and_fenced(:prosper)
+  plan = best_plan(Earthworks(design, 10))
+  lines = lines_of(plan)
+  expect lines.size > 100 and lines.any(line => line.item is :haul(_, _) and line.volume < 5_00)
+
+  tab = open_design(:prosper, design)
+  expect all_rows(tab) == lines.map(line => {
+    distance = line.distance.map(meters => " {meters} m") else ""
+    "{line.name()} {cubic_meters(line.volume)}{distance}"
+  })
+
+  tab.click("Download CSV")
+  expect tab.downloads()[0].text() == as_csv(plan)
+}
+
+// The table only draws the rows that are in view, so this scrolls through it.
+fn all_rows(tab: BrowserTab) -> List<Text> {
+  var rows = List<Text>()
+  loop {
+    unseen = tab.texts(css("tbody tr:has(td *)")).filter(row => not rows.has(row))
+    if unseen.is_empty() { return rows }
+    rows.append(unseen)
+    tab.scroll_by(css(".schedule"), 0.0, 250.0)
+    wait(100ms)
+  }
 }
