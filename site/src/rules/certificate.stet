@@ -82,6 +82,7 @@ pub proof fn is_best(certificate: Certificate, plan: Plan, rival: Plan) {
   prove every cell in 0..cell_count {
     certificate.margin_at(rival.hauls, cell) <= certificate.margin_at(plan.hauls, cell)
   } by {
+    // This plan takes all of a cut that has a price, and supplies all of a fill that has a margin.
     prove certificate.cut_margin(rival.hauls, cell) <= certificate.cut_margin(plan.hauls, cell)
     prove certificate.fill_margin(rival.hauls, cell) <= certificate.fill_margin(plan.hauls, cell)
   }

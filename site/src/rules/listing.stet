@@ -58,38 +58,35 @@ pub fn lines_of(plan: Plan) -> List<Line> {
   spare = by_square(plan.surplus).map((square, volume) => Line { item: :surplus(square), volume })
   lacking =
     by_square(plan.shortage).map((square, volume) => Line { item: :shortage(square), volume })
+
   prove every square: Square {
-    hauled.sum(line => line.dug_in(square)) == hauled_from(plan.hauls, square)
+    has_totals(hauled, square, hauled_from(plan.hauls, square), hauled_to(plan.hauls, square), 0, 0)
   }
 
   prove every square: Square {
-    spare.sum(line => line.dug_in(square)) == total_in(plan.surplus, square)
-  }
-
-  prove every square: Square { lacking.sum(line => line.dug_in(square)) == 0 }
-  prove every square: Square {
-    hauled.sum(line => line.needed_in(square)) == hauled_to(plan.hauls, square)
+    has_totals(spare, square, 0, 0, total_in(plan.surplus, square), 0)
   }
 
   prove every square: Square {
-    lacking.sum(line => line.needed_in(square)) == total_in(plan.shortage, square)
-  }
-
-  prove every square: Square { spare.sum(line => line.needed_in(square)) == 0 }
-  prove every square: Square { listed(hauled, :surplus(square)) == 0 }
-  prove every square: Square { listed(lacking, :surplus(square)) == 0 }
-  prove every square: Square {
-    listed(spare, :surplus(square)) == total_in(plan.surplus, square)
-  }
-
-  prove every square: Square { listed(hauled, :shortage(square)) == 0 }
-  prove every square: Square { listed(spare, :shortage(square)) == 0 }
-  prove every square: Square {
-    listed(lacking, :shortage(square)) == total_in(plan.shortage, square)
+    has_totals(lacking, square, 0, 0, 0, total_in(plan.shortage, square))
   }
 
   prove every square: Square { adds_up(plan, square) } by { square_adds_up(plan, square) }
   hauled + spare + lacking
+}
+
+spec fn has_totals(
+  lines: [Line],
+  square: Square,
+  sent: Int,
+  brought: Int,
+  surplus: Int,
+  shortage: Int,
+) -> Bool {
+  lines.sum(line => line.dug_in(square)) == sent + surplus
+    and lines.sum(line => line.needed_in(square)) == brought + shortage
+    and listed(lines, :surplus(square)) == surplus
+    and listed(lines, :shortage(square)) == shortage
 }
 
 spec fn adds_up(plan: Plan, square: Square) -> Bool {

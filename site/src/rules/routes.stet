@@ -37,11 +37,7 @@ pub fn meters_along(route: [Cell]) -> Int {
   claim result == length(route)
 
   var meters = 0
-  for i in 1..route.size {
-    invariant meters == length(route[..min(i, route.size)])
-
-    meters += step_meters(route[i - 1], route[i])
-  }
+  for i in 1..route.size { meters += step_meters(route[i - 1], route[i]) }
 
   meters
 }
