@@ -36,6 +36,13 @@ pub data Movement { from: Square, to: Square, volume: Int = 0, hauls: List<Haul>
 
 pub fn Movement.name(self) -> Text { "{@from.name()} to {@to.name()}" }
 
+spec fn Movement.is_among(self, hauls: [Haul]) -> Bool {
+  @hauls.size > 0
+    and (every haul in @hauls {
+      hauls.has(haul) and square_of(haul.from()) == @from and square_of(haul.to()) == @to
+    })
+}
+
 pub fn movements(hauls: [Haul]) -> List<Movement> {
   claim result.sum(it => it.volume) == hauls.sum(it => it.volume)
   claim every square: Square {
@@ -46,9 +53,12 @@ pub fn movements(hauls: [Haul]) -> List<Movement> {
     result.sum(it => if it.to == square { it.volume } else { 0 }) == hauled_to(hauls, square)
   }
 
+  // The arrows are drawn from these, so gathering mustn't make up a route or misfile one.
+  claim every movement in result { movement.is_among(hauls) }
+
   var gathered = Map<(Square, Square), Movement>()
   for done, haul in hauls {
-    invariant every ends, it in gathered { ends == (it.from, it.to) }
+    invariant every ends, it in gathered { ends == (it.from, it.to) and it.is_among(hauls) }
     invariant gathered.values().sum(it => it.volume) == hauls[..done].sum(it => it.volume)
     invariant every square: Square {
       gathered.values().sum(it => if it.from == square { it.volume } else { 0 })
