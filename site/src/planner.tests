@@ -2,6 +2,7 @@
 import json
 import test_tabs { BrowserTab, css, open_blank_tab, open_tab, wait }
 import ./rules/design { Design }
+import ./rules/grid { Cell, cell_at }
 import ./rules/saved { Saved, Scheme }
 import ./rules/sites { Site }
 
@@ -47,4 +48,13 @@ pub fn open_design(site: Site, design: Design) -> BrowserTab {
   tab.visit("/")
   wait(1s)
   tab
+}
+
+// The cells that one of the map's regions covers, such as "locked".
+pub fn marked(tab: BrowserTab, region: Str) -> List<Cell> {
+  path = tab.attribute(css("#map .{region} .area"), "d") else panic("a region has a path")
+  path.split('M').list().filter_map(square => {
+    (x, y) = (try square.strip_suffix("h10v10h-10z")).cut(' ')
+    cell_at((try x.to_int()) / 10, (try y?.to_int()) / 10)
+  })
 }

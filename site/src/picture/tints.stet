@@ -42,9 +42,13 @@ pub fn model(design: Design, steep: [Bool], progress: F64) -> List<Color> {
     plot = design.plots[cell]
     if plot.cover == :water { return open_water }
     if plot.cover == :track { return gravel }
-    color = ground_color(plot.cover).mix(surface_color(plot, steep[cell]), progress * progress)
-    if plot.is_closed and not plot.cover.is_barrier { return color.mix(closed_purple, 0.6) }
-    if steep[cell] and progress == 1.0 { return color.mix(steep_red, 0.35) }
+    var color = ground_color(plot.cover).mix(surface_color(plot, steep[cell]), progress * progress)
+    if plot.is_closed and not plot.cover.is_barrier {
+      color = color.mix(closed_purple, 0.6)
+    } else if steep[cell] and progress == 1.0 {
+      color = color.mix(steep_red, 0.35)
+    }
+
     if plot.is_locked { color.scale(0.82) } else { color }
   })
 }

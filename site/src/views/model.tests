@@ -45,3 +45,20 @@ test "the model can be turned and painted on, which shows the whole design again
 
   expect text_of(tab, ".readout strong, #change") == "D4 · Spoil | Cut 2.00 m"
 }
+
+test "ground that's locked and closed on the model is marked there" {
+  tab = open_tab("/")
+  tab.click("3D model")
+  before = summit_color(tab)
+  dab_summit(tab, "Lock")
+  expect summit_color(tab).r < before.r - 15 and summit_color(tab).b < summit_color(tab).r
+  dab_summit(tab, "Close")
+  expect summit_color(tab).b > summit_color(tab).r
+}
+
+fn dab_summit(tab: BrowserTab, tool: Str) {
+  tab.click(tool)
+  tab.point_at(css(".board"), summit(tab).x, summit(tab).y)
+  tab.pointer_down()
+  tab.pointer_up()
+}
