@@ -58,3 +58,7 @@ pub fn marked(tab: BrowserTab, region: Str) -> List<Cell> {
     cell_at((try x.to_int()) / 10, (try y?.to_int()) / 10)
   })
 }
+
+pub fn saved_scheme(tab: BrowserTab, site: Site) -> Scheme {
+  json.decode<Saved>(tab.stored(:local, "regrading") else `{}`).scheme_for(site)
+}

@@ -1,5 +1,10 @@
 import test_tabs { css, open_tab, wait }
-import ../planner { paint, small_job, text_of }
+import ../planner { paint, saved_scheme, small_job, text_of }
+import ../rules/balancing
+import ../rules/earthworks { Compaction }
+import ../rules/easing
+import ../rules/sites { Site }
+import ../rules/slopes { Limit }
 
 with test_tabs
 
@@ -51,4 +56,25 @@ test "a pit 4 m deep is hatched with the four cells beside it" {
   corners = ["440 140", "430 150", "440 150", "450 150", "440 160"]
   expect tab.attribute(css("#map .steep .area"), "d")
     == corners.map(it => "M{it}h10v10h-10z").join("")
+}
+
+test "easing and balancing work to what the sliders say" {
+  set_time_limit(120s)
+  settings: (Limit, Compaction) = each((2, 30), (5, 0))
+  (limit, compaction) = settings
+  tab = open_tab("/")
+  tab.type("Steepest allowed", "{limit}")
+  tab.type("Lost in compaction", "{compaction}")
+  expect text_of(tab, ".report output") == "1 in {limit} | {compaction}%"
+
+  var design = Site.blackrigg.surveyed()
+  easing.ease(edit design, limit)
+  tab.click("Ease slopes")
+  expect saved_scheme(tab, :blackrigg).heights == design.heights()
+
+  balancing.balance(edit design, compaction, limit)
+  tab.click("Balance earth")
+  expect saved_scheme(tab, :blackrigg).heights == design.heights()
+  wait(1s)
+  expect text_of(tab, ".report .badge") == "None too steep | Balanced to within 1%"
 }
