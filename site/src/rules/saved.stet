@@ -1,6 +1,6 @@
 // What the browser keeps between visits.
 import json { Json }
-import ./design { Design, Height }
+import ./design { Design, Height, Plot, is_protected }
 import ./earthworks { Compaction }
 import ./grid { cell_count }
 import ./sites { Site }
@@ -33,6 +33,15 @@ pub fn Saved.scheme_for(self, site: Site) -> Scheme {
 
 // The work is done again over the survey, so a save that's been tampered with can't break a rule.
 pub fn Scheme.design_on(self, site: Site) -> Design {
+  claim every cell, found in site.surveyed().plots {
+    result.plots[cell] == Plot {
+      ..found,
+      height: if is_protected(cell, found.cover) { found.surveyed } else { @heights[cell] },
+      is_locked: @locked[cell] or is_protected(cell, found.cover),
+      is_closed: @closed[cell] or found.cover.is_barrier,
+    }
+  }
+
   var design = site.surveyed()
   design.reshape(@heights)
   for cell in 0..cell_count {
@@ -41,4 +50,12 @@ pub fn Scheme.design_on(self, site: Site) -> Design {
   }
 
   design
+}
+
+// Any design on a site comes back from its scheme with the same heights, locks and closures.
+pub proof fn comes_back(design: Design, site: Site, limit: Limit, compaction: Compaction) {
+  require every cell, found in site.surveyed().plots {
+    design.plots[cell].cover == found.cover and design.plots[cell].surveyed == found.surveyed
+  }
+  claim every cell, plot in Scheme(design, limit, compaction).design_on(site).plots { plot == design.plots[cell] }
 }

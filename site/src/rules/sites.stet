@@ -2,7 +2,7 @@
 import json { Json }
 import vectors { Vec2, vec2 }
 import extra/perlin
-import ./design { Cover, Design, Sample, max_height }
+import ./design { Cover, Design, Sample, is_protected, max_height }
 import ./grid { cell_count, column_of, row_of }
 
 pub table Site | title: Str       | story: Str {
@@ -16,6 +16,8 @@ pub Site is Json
 type Point = Vec2<F64>
 
 pub fn Site.surveyed(self) -> Design {
+  claim every cell, plot in result.plots { plot.is_locked == is_protected(cell, plot.cover) }
+
   Design(List.filled_by(cell_count, cell => {
     at = vec2(F64(column_of(cell)), F64(row_of(cell)))
     match self {

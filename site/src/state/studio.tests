@@ -1,0 +1,56 @@
+import test_tabs { BrowserTab, open_tab, wait }
+import ../planner { change_at, marked, paint, point, small_job, text_of }
+
+with test_tabs
+
+// The report, with its settings, and the ground that's marked.
+fn work_shown(tab: BrowserTab) -> (Text, List<Cell>, List<Cell>) {
+  wait(1s)
+  (text_of(tab, ".report"), marked(tab, "locked"), marked(tab, "closed"))
+}
+
+fn expect_saved(tab: BrowserTab, make_change: fn()) {
+  before = work_shown(tab)
+  make_change()
+  after = work_shown(tab)
+  expect after != before
+  tab.reload()
+  expect work_shown(tab) == after
+}
+
+test "each kind of change is saved by itself, with no later one to save it" {
+  set_time_limit(120s)
+  tab = small_job()
+  expect_saved(tab, () => tab.click("Undo"))
+  paint(tab, "Raise", [(13, 26)])
+  tab.click("Undo")
+  expect_saved(tab, () => tab.click("Redo"))
+  expect_saved(tab, () => tab.type("Steepest allowed", "2"))
+  expect_saved(tab, () => tab.type("Lost in compaction", "22"))
+  expect_saved(tab, () => paint(tab, "Lock", [(9, 9)]))
+  expect_saved(tab, () => paint(tab, "Close", [(30, 20)]))
+  expect_saved(tab, () => tab.click("Ease slopes"))
+  expect_saved(tab, () => tab.click("Balance earth"))
+  tab.click("Start again")
+  expect_saved(tab, () => tab.click("Clear my work"))
+}
+
+test "a stroke that isn't finished isn't saved" {
+  tab = open_tab("/")
+  point(tab, 15, 13)
+  tab.pointer_down()
+  expect text_of(tab, "#change") == "Cut 1.00 m"
+  expect change_at(open_tab("/"), 15, 13) == "Unchanged"
+}
+
+test "a lock from another tab stops a stroke that's digging the same cell" {
+  (digger, locker) = (open_tab("/"), open_tab("/"))
+  point(digger, 15, 13)
+  digger.pointer_down()
+  expect text_of(digger, "#change") == "Cut 1.00 m"
+  paint(locker, "Lock", [(15, 13)])
+  wait(1s)
+  digger.pointer_up()
+  paint(digger, "Lower", [(15, 13)])
+  for tab in [digger, locker] { expect change_at(tab, 15, 13) == "Unchanged" }
+}
