@@ -1,8 +1,14 @@
 import graph
+import random
+import ./balancing { balance }
+import ./brush { Brush, Tool }
 import ./design { Design }
-import ./fields { best_plan, field_with }
-import ./grid { cell_at, cell_count, rows }
-import ./routes { meters_along }
+import ./earthworks { Compaction }
+import ./easing { ease }
+import ./fields { best_plan, fence, field_with }
+import ./grid { cell_at, cell_count, columns, rows }
+import ./routes { areas, meters_along }
+import ./sites { Site }
 
 // Each haul's first and last columns, its cubic meters and its length.
 fn hauls_of(design: Design) -> List<(Int, Int, Int, Int)> {
@@ -79,4 +85,81 @@ test "the plan matches another solver's" (changes: [(Near, Near, Rise)], fences:
   plan = best_plan(works)
   cost = plan.hauls.sum(haul => haul.volume * meters_along(haul.route))
   expect (plan.placed(), cost) == reference(works)
+}
+
+// `rough` gives every cell a random height, and `tied` moves each by a meter, so that many plans
+// are as good as each other.
+type Shaping = painted | eased | balanced | rough | tied
+
+fn whole_site(site: Site, shaping: Shaping, compaction: Compaction, seed: u64) -> Earthworks {
+  var dice = random.new(seed), design = site.surveyed()
+
+  // Two fences cut the site in four, and the others wander, which makes pens and dead ends.
+  fence(edit design, [cell_at(10 + dice.below(28), 0), cell_at(10 + dice.below(28), rows - 1)])
+  fence(edit design, [cell_at(0, 8 + dice.below(16)), cell_at(columns - 1, 8 + dice.below(16))])
+  for _ in 0..dice.below(3) {
+    fence(edit design, List.filled_by(4, _ => dice.below(cell_count)))
+  }
+
+  expect areas(design.plots.map(plot => plot.is_closed)).count(area => area.size > 1) >= 4
+
+  // Gates may join some of those areas again.
+  for _ in 0..dice.below(6) {
+    Brush { tool: :open, radius: 2, strength: 10 }.dab(edit design, dice.below(cell_count))
+  }
+
+  var heights = design.heights()
+  match shaping {
+    :painted => for _ in 0..40 {
+      brush = Brush { tool: Tool.all[dice.below(3)], radius: dice.below(9), strength: 200 }
+      brush.dab(edit design, dice.below(cell_count))
+    }
+    :eased => ease(edit design, 2 + dice.below(4))
+    :balanced => {
+      ease(edit design, 4)
+      balance(edit design, compaction, 4)
+    }
+    :rough => {
+      for edit height in heights { height = dice.below(10_001) }
+      design.reshape(heights)
+    }
+    :tied => {
+      for edit height in heights { height += dice.below(2) * 200 - 100 }
+      design.reshape(heights)
+    }
+  }
+
+  Earthworks(design, compaction)
+}
+
+test "on a whole site with long fences, the plan passes its check, and each area places all it can" (
+  site: Site,
+  shaping: Shaping,
+  compaction: Compaction,
+  seed: u64,
+) {
+  set_time_limit(300s)
+  works = whole_site(site, shaping, compaction, seed)
+  expect best_plan(works).placed() == areas(works.closed).sum(area => {
+    min(area.sum(cell => works.dug[cell]), area.sum(cell => works.needed[cell]))
+  })
+}
+
+test "a whole site's plan matches the other solver's" (site: Site, shaping: Shaping, seed: u64) {
+  set_time_limit(300s)
+  works = whole_site(site, shaping, 10, seed)
+  plan = best_plan(works)
+  cost = plan.hauls.sum(haul => haul.volume * meters_along(haul.route))
+  expect (plan.placed(), cost) == reference(works)
+}
+
+test "a haul follows a maze that winds over the whole site" {
+  var design = field_with([(2, 1, -100), (46, 1, 100)])
+  for column in 3..46 by 2 {
+    (top, bottom) = if column % 4 == 3 { (0, rows - 2) } else { (1, rows - 1) }
+    fence(edit design, [cell_at(column, top), cell_at(column, bottom)])
+  }
+
+  // It goes 44 cells east, 30 down the first lane, 31 along each of 21 more, and 1 down the last.
+  expect hauls_of(design) == [(2, 46, 100, (44 + 30 + 21 * 31 + 1) * 10)]
 }
