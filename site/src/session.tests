@@ -198,7 +198,7 @@ fn play(steps: [Step]) {
 
 test "a lock holds through every other kind of step, however a stroke ends" with test_tabs {
   set_time_limit(300s)
-  locking = [Step.stroke(:lower, 10, :release), :stroke(:lock, 10, :release)]
+  locking = [Step.stroke(:lower, 10, :next_tool), :stroke(:lock, 10, :release)]
   near_misses = [
     Step.stroke(:unlock, 10, :escape), :stroke(:unlock, 10, :undo), :stroke(:unlock, 10, :reload),
   ]

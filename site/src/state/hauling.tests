@@ -42,3 +42,19 @@ test "if the solver goes wrong, the page shows an error and no plan, until the d
   wait(1s)
   expect text_of(tab, "#hauls > p") == "100 m³ is hauled 101 m on average."
 }
+
+test "a change to just the cut, the fill or the compaction takes the old plan away at once"
+    with test_tabs {
+  tab = small_job()
+  for i, surplus in ["170", "70", "40"] {
+    match i {
+      0 => paint(tab, "Lower", [(1, 26)])
+      1 => paint(tab, "Raise", [(14, 26)])
+      else => tab.type("Lost in compaction", "20")
+    }
+
+    expect text_of(tab, "#hauls > p") == "Matching cuts to fills…"
+    wait(1s)
+    expect text_of(tab, "tbody tr:has(em)") == "Surplus at A7 {surplus} m³"
+  }
+}

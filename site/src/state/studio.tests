@@ -54,3 +54,13 @@ test "a lock from another tab stops a stroke that's digging the same cell" {
   paint(digger, "Lower", [(15, 13)])
   for tab in [digger, locker] { expect change_at(tab, 15, 13) == "Unchanged" }
 }
+
+test "another tab's work on another site doesn't stop a stroke" {
+  (digger, other) = (open_tab("/"), open_tab("/"))
+  other.type("Site", "Cwm Du")
+  point(digger, 15, 13)
+  digger.pointer_down()
+  paint(other, "Raise", [(15, 13)])
+  digger.pointer_up()
+  expect change_at(digger, 15, 13) == "Cut 1.00 m" and change_at(other, 15, 13) == "Fill 1.00 m"
+}
