@@ -30,24 +30,28 @@ The brief left these open.
 - Your own lock holds a cell at the height that it has then. Undo and Redo bring back a whole design, with the locks that it had, and Start again takes your locks off.
 - Ground that's only closed can be reshaped, but no truck can reach it, so its cut is surplus and its fill a shortage.
 - Hauls, surplus and shortage are volumes after compaction. They're exact to 0.01 m³ in the CSV, and rounded on the page.
+- While there's no plan, as during a stroke, the ledger's surplus and shortage take no account of closed ground.
 - Hauls are found from cell to cell, and listed by 40 m map squares, with the distance averaged by volume. Each line's arrow follows its busiest route, and tracing it shows them all.
 
 ## What's proved
 
-- **Every unit dug is placed or is surplus, and every unit of fill has a source or is a shortage.** That holds at each cell of every plan (`plan.stet`), and the amounts are the design's cut, less compaction, and its fill (`earthworks.stet`). Gathering them by map square keeps their totals (`schedule.stet`).
-- **Locked cells never change height** under any brush, easing or balancing. In every design, the boundary and preserved ground are at their surveyed heights (`design.stet`).
-- **Hauls never cross closed ground.** Each route goes from neighbor to neighbor, and has no closed cell in it (`plan.stet`).
+- **Every unit dug is placed or is surplus, and every unit of fill has a source or is a shortage.** That holds at each cell of every plan (`plan.stet`), and the amounts are the design's cut, less compaction, and its fill (`earthworks.stet`).
+- **All of it is listed.** For each map square, the lines that go to the table and the CSV add up to what's dug there and to what's needed there, and their surplus and shortage are the plan's (`listing.stet`). Their distances, which square a cell is in, and turning the lines into rows and text are only tested.
+- **Locked cells never change height** in a dab of any brush, an easing or a balancing. In every design, the boundary and preserved ground are at their surveyed heights (`design.stet`). A design comes back from the record that's saved with the same heights, locks and closures (`saved.stet`). Which cells are the boundary, storing that record, Escape, Undo and Redo are only tested.
+- **Hauls never cross closed ground.** Each route goes from neighbor to neighbor, and has no closed cell in it (`plan.stet`). Gathering hauls by map square makes up no other routes (`schedule.stet`). Which cells are neighbors, the rule about corners, and drawing the arrows are only tested.
 
 ## What's checked on every run
 
-**No other plan places more earth, or places as much with less volume times distance.** The minimum-cost flow solver isn't proved. It hands over its prices with its hauls, and it's proved that a plan which passes a check of those prices can't be beaten (`certificate.stet`, `matching.stet`). If the check failed, the page would show an error and no plan. That the solver always passes is only tested.
+**No other plan places more earth, or places as much with less volume times distance.** The minimum-cost flow solver isn't proved. It hands over its prices with its hauls, and it's proved that a plan which passes a check of those prices can't be beaten (`certificate.stet`, `matching.stet`). If the check or the solver fails, the page shows an error and no plan. That it does so, and that the solver always passes, are only tested.
 
 ## What's only tested
 
-- The solver agrees with the one in Stet's graph library, on small generated sites with fences. That one isn't used by the page, since it doesn't give its prices.
-- Which cells are too steep, what each brush does, and which square a haul is listed under.
-- Easing and then balancing finish each site. Locks can make either impossible.
-- Undo, saving, and all that the page shows, including that it never shows hauls for an earlier design.
+- The solver passes its check and agrees with the one in Stet's graph library, on generated designs up to whole sites with long fences and cut-off areas. That one isn't used by the page, since it doesn't give its prices.
+- The table, the CSV and the arrows show all of a whole site's plan, and no arrow is drawn over closed ground.
+- Locks hold through mixed sessions of strokes, Escape, Undo, Redo, changes of site and reloads, in which the page shows and saves what a plain model has (`session.tests`). Each kind of change survives a reload, and two tabs share their work.
+- Which cells are too steep, and what each brush does.
+- Easing and balancing follow the sliders, and together they finish each site. Locks can make either impossible.
+- All that the page shows, including the marks on locked and closed ground, and that it never shows hauls for an earlier design.
 
 ## The code
 
