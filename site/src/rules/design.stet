@@ -41,6 +41,7 @@ pub fn Design.new(survey: [Sample]) -> Design {
   claim every cell, plot in result.plots {
     plot.cover == survey[cell].cover and plot.surveyed == survey[cell].height and plot.rise() == 0
   }
+
   claim every cell, plot in result.plots { plot.is_locked == is_protected(cell, plot.cover) }
 
   Design { plots: List.filled_by(cell_count, cell => untouched(cell, survey[cell])) }

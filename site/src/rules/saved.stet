@@ -57,5 +57,8 @@ pub proof fn comes_back(design: Design, site: Site, limit: Limit, compaction: Co
   require every cell, found in site.surveyed().plots {
     design.plots[cell].cover == found.cover and design.plots[cell].surveyed == found.surveyed
   }
-  claim every cell, plot in Scheme(design, limit, compaction).design_on(site).plots { plot == design.plots[cell] }
+
+  claim every cell, plot in Scheme(design, limit, compaction).design_on(site).plots {
+    plot == design.plots[cell]
+  }
 }
