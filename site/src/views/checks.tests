@@ -1,5 +1,5 @@
 import test_tabs { css, open_tab, wait }
-import ../planner { paint, saved_scheme, small_job, text_of }
+import ../planner { paint, point, saved_scheme, small_job, text_of }
 import ../rules/balancing
 import ../rules/earthworks { Compaction }
 import ../rules/easing
@@ -29,6 +29,16 @@ test "a fence across the site leaves both a surplus and a shortage" {
   wait(1s)
   expect text_of(tab, ".amount") == "200 m³ | 180 m³ | 100 m³ | 180 m³ | 100 m³"
   expect text_of(tab, "#earth .badge") == "Cut off by closed ground"
+}
+
+test "the ledger allows for a fence during a stroke, when there's no plan" {
+  tab = small_job()
+  paint(tab, "Close", [(5, 0), (9, 31)])
+  tab.click("Raise")
+  point(tab, 14, 26)
+  tab.pointer_down()
+  expect text_of(tab, "#hauls > p") == "Matching cuts to fills…"
+  expect text_of(tab, ".amount") == "200 m³ | 180 m³ | 200 m³ | 180 m³ | 200 m³"
 }
 
 test "easing and balancing finish a site, and a stricter limit reopens it" {
