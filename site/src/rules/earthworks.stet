@@ -42,15 +42,17 @@ pub fn Earthworks.new(design: Design, compaction: Compaction) -> Earthworks {
 }
 
 // The sums for a whole site, which take no account of where a truck can go.
-pub data Totals { cut: Int, compacted: Int, fill: Int }
+pub data Totals { cut: Int, compacted: Int, fill: Int, surplus: Int, shortage: Int }
 
 pub fn Totals.new(design: Design, compaction: Compaction) -> Totals {
+  works = Earthworks(design, compaction)
+  (compacted, fill) = (works.dug.sum(), works.needed.sum())
+  placed = min(compacted, fill)
   Totals {
     cut: design.plots.sum(cut_of),
-    compacted: design.plots.sum(plot => yield_of(plot, compaction)),
-    fill: design.plots.sum(fill_of),
+    compacted,
+    fill,
+    surplus: compacted - placed,
+    shortage: fill - placed,
   }
 }
-
-// The earth that's spare, or lacking if it's negative.
-pub fn Totals.spare(self) -> Int { @compacted - @fill }

@@ -54,16 +54,15 @@ pub view EarthCheck() {
       <Entry name="dug" label="Dug" volume={@totals.cut}/>
       <Entry name="compacted" label="Compacts to" volume={@totals.compacted}/>
       <Entry name="needed" label="Fill needed" volume={@totals.fill}/>
-      // Until the hauls are known, the best guess is that closed ground strands nothing.
       <Entry
         name="surplus"
         label="Surplus"
-        volume={hauling.current?.surplus.sum() else max(@totals.spare(), 0)}
+        volume={hauling.current?.surplus.sum() else @totals.surplus}
       />
       <Entry
         name="shortage"
         label="Shortage"
-        volume={hauling.current?.shortage.sum() else max(-@totals.spare(), 0)}
+        volume={hauling.current?.shortage.sum() else @totals.shortage}
       />
     </dl>
     <div class="setting">
