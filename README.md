@@ -30,7 +30,6 @@ The brief left these open.
 - Your own lock holds a cell at the height that it has then. Undo and Redo bring back a whole design, with the locks that it had, and Start again takes your locks off.
 - Ground that's only closed can be reshaped, but no truck can reach it, so its cut is surplus and its fill a shortage.
 - Hauls, surplus and shortage are volumes after compaction. They're exact to 0.01 m³ in the CSV, and rounded on the page.
-- While there's no plan, as during a stroke, the ledger's surplus and shortage take no account of closed ground.
 - Hauls are found from cell to cell, and listed by 40 m map squares, with the distance averaged by volume. Each line's arrow follows its busiest route, and tracing it shows them all.
 
 ## What's proved
@@ -49,6 +48,7 @@ The brief left these open.
 - The solver passes its check and agrees with the one in Stet's graph library, on generated designs up to whole sites with long fences and cut-off areas. That one isn't used by the page, since it doesn't give its prices.
 - The table, the CSV and the arrows show all of a whole site's plan, and no arrow is drawn over closed ground.
 - Locks hold through mixed sessions of strokes, Escape, Undo, Redo, changes of site and reloads, in which the page shows and saves what a plain model has (`session.tests`). Each kind of change survives a reload, and two tabs share their work.
+- While there's no plan, as during a stroke, the ledger has the surplus and shortage that the plan will.
 - Which cells are too steep, and what each brush does.
 - Easing and balancing follow the sliders, and together they finish each site. Locks can make either impossible.
 - All that the page shows, including the marks on locked and closed ground, and that it never shows hauls for an earlier design.

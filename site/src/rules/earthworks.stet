@@ -1,6 +1,7 @@
 // How much earth a design digs and how much it needs, cell by cell.
 import ./design { Design, Plot, max_height }
 import ./grid { cell_count }
+import ./routes { areas }
 
 // The percentage of its volume that earth loses when it's dug and then compacted as fill.
 pub type Compaction = Int where 0 <= it <= 30
@@ -41,13 +42,18 @@ pub fn Earthworks.new(design: Design, compaction: Compaction) -> Earthworks {
   }
 }
 
-// The sums for a whole site, which take no account of where a truck can go.
+// The sums for a whole site, which are quick enough to follow a stroke, when there's no plan.
 pub data Totals { cut: Int, compacted: Int, fill: Int, surplus: Int, shortage: Int }
 
 pub fn Totals.new(design: Design, compaction: Compaction) -> Totals {
   works = Earthworks(design, compaction)
   (compacted, fill) = (works.dug.sum(), works.needed.sum())
-  placed = min(compacted, fill)
+
+  // A truck can go anywhere in an area, and never leaves it.
+  placed = areas(works.closed).sum(area => {
+    min(area.sum(cell => works.dug[cell]), area.sum(cell => works.needed[cell]))
+  })
+
   Totals {
     cut: design.plots.sum(cut_of),
     compacted,
