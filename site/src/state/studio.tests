@@ -1,5 +1,7 @@
+import json
 import test_tabs { BrowserTab, open_tab, wait }
-import ../planner { change_at, marked, paint, point, small_job, text_of }
+import ../planner { change_at, marked, paint, point, saved_scheme, small_job, text_of }
+import ../rules/grid { cell_at }
 
 with test_tabs
 
@@ -63,4 +65,22 @@ test "another tab's work on another site doesn't stop a stroke" {
   paint(other, "Raise", [(15, 13)])
   digger.pointer_up()
   expect change_at(digger, 15, 13) == "Cut 1.00 m" and change_at(other, 15, 13) == "Fill 1.00 m"
+}
+
+// Another tab locks the top of the great tip, and this one doesn't hear of it.
+fn lock_unheard(tab: BrowserTab) -> Scheme {
+  var kept = json.decode<Saved>(tab.stored(:local, "regrading") else `{}`)
+  var scheme = kept.scheme_for(:blackrigg)
+  scheme.locked[cell_at(15, 13)] = true
+  kept.schemes[:blackrigg] = scheme
+  tab.store(:local, "regrading", json.encode(kept), is_heard: false)
+  scheme
+}
+
+test "a tab that hasn't heard of another's lock can't dig that cell" {
+  tab = open_tab("/")
+  _ = lock_unheard(tab)
+  paint(tab, "Lower", [(15, 13)])
+  tab.reload()
+  expect change_at(tab, 15, 13) == "Unchanged" and marked(tab, "locked").has(cell_at(15, 13))
 }
