@@ -1,5 +1,5 @@
 import json
-import test_tabs { BrowserTab, open_tab, wait }
+import test_tabs { BrowserTab, css, open_tab, wait }
 import ../planner { change_at, marked, paint, point, saved_scheme, small_job, text_of }
 import ../rules/grid { cell_at }
 
@@ -67,20 +67,65 @@ test "another tab's work on another site doesn't stop a stroke" {
   expect change_at(digger, 15, 13) == "Cut 1.00 m" and change_at(other, 15, 13) == "Fill 1.00 m"
 }
 
-// Another tab locks the top of the great tip, and this one doesn't hear of it.
-fn lock_unheard(tab: BrowserTab) -> Scheme {
+// Another tab locks a cell, which is the top of Blackrigg's great tip, and this one doesn't hear.
+fn lock_unheard(tab: BrowserTab, site: Site) -> Scheme {
   var kept = json.decode<Saved>(tab.stored(:local, "regrading") else `{}`)
-  var scheme = kept.scheme_for(:blackrigg)
+  var scheme = kept.scheme_for(site)
   scheme.locked[cell_at(15, 13)] = true
-  kept.schemes[:blackrigg] = scheme
+  kept.schemes[site] = scheme
   tab.store(:local, "regrading", json.encode(kept), is_heard: false)
   scheme
 }
 
 test "a tab that hasn't heard of another's lock can't dig that cell" {
   tab = open_tab("/")
-  _ = lock_unheard(tab)
+  _ = lock_unheard(tab, :blackrigg)
   paint(tab, "Lower", [(15, 13)])
   tab.reload()
   expect change_at(tab, 15, 13) == "Unchanged" and marked(tab, "locked").has(cell_at(15, 13))
+}
+
+type Change = stroke | undo | redo | limit | compaction | ease | balance | start_again
+
+fn make_change(tab: BrowserTab, kind: Change) {
+  match kind {
+    :stroke => paint(tab, "Lower", [(15, 13)])
+    :undo => tab.click("Undo")
+    :redo => tab.click("Redo")
+    :limit => tab.type("Steepest allowed", "2")
+    :compaction => tab.type("Lost in compaction", "22")
+    :ease => tab.click("Ease slopes")
+    :balance => tab.click("Balance earth")
+    :start_again => {
+      tab.click("Start again")
+      tab.click("Clear my work")
+    }
+  }
+}
+
+fn expect_no_work_lost(site: Site) {
+  tab = open_tab("/")
+  for column in [5, 6] { paint(tab, "Lower", [(column, 26)]) }
+  tab.click("Undo")
+  (ours, theirs) = (saved_scheme(tab, :blackrigg), lock_unheard(tab, site))
+  make_change(tab, Change.all[each(0..8)])
+  expect saved_scheme(tab, site) == theirs
+
+  // A change gives way only to work on its own site, and then the planner is told.
+  expect tab.count(css(".toast"), showing: "Another tab") == if site == :blackrigg { 1 } else { 0 }
+  expect saved_scheme(tab, :blackrigg) != ours
+
+  shown = work_shown(tab)
+  tab.reload()
+  expect work_shown(tab) == shown
+}
+
+test "no change loses unheard work on the same site, and the page shows what's saved" {
+  set_time_limit(120s)
+  expect_no_work_lost(:blackrigg)
+}
+
+test "no change loses unheard work on another site, or is lost to it" {
+  set_time_limit(120s)
+  expect_no_work_lost(:cwm_du)
 }
