@@ -31,6 +31,17 @@ pub fn Saved.scheme_for(self, site: Site) -> Scheme {
   @schemes.get(site) else Scheme(site.surveyed())
 }
 
+// Refuses a scheme that wasn't made from the one that's saved now, since it would undo that work.
+pub fn Saved.replace(edit self, site: Site, base: Scheme, next: Scheme) -> Bool {
+  claim result == ((old self).scheme_for(site) == base)
+  claim if result { @schemes.get(site) == next } else { identical(self, old self) }
+  claim every other: Site { other == site or @schemes.get(other) == (old @schemes).get(other) }
+
+  if @scheme_for(site) != base { return false }
+  @schemes[site] = next
+  true
+}
+
 // The work is done again over the survey, so a save that's been tampered with can't break a rule.
 pub fn Scheme.design_on(self, site: Site) -> Design {
   claim every cell, found in site.surveyed().plots {

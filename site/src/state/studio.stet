@@ -1,6 +1,7 @@
 // The design that's being worked on, with its history. Each finished change is saved.
 import storage
 import extra/undo { History }
+import widgets/toasts
 import ../rules/balancing
 import ../rules/brush { Brush }
 import ../rules/easing
@@ -14,9 +15,13 @@ import ../rules/slopes { Limit, steep_cells }
 live slot = storage.slot("regrading", Saved {}, on.outside_change: follow_other_tab())
 
 pub var site: Site = @slot.value.last_site
-pub var design: Design = @slot.value.scheme_for(@site).design_on(@site)
-pub var limit: Limit = @slot.value.scheme_for(@site).limit
-pub var compaction: Compaction = @slot.value.scheme_for(@site).compaction
+
+// The site's scheme as this tab last read or saved it.
+var known: Scheme = @slot.value.scheme_for(@site)
+
+pub var design: Design = @known.design_on(@site)
+pub var limit: Limit = @known.limit
+pub var compaction: Compaction = @known.compaction
 pub var history = History<Design>.new(max_steps: 100)
 
 // While a stroke is being painted, this is the design as it was when the stroke began.
@@ -34,22 +39,29 @@ pub fn open_site(site: Site) {
 }
 
 fn load() {
-  scheme = @slot.value.scheme_for(@site)
-  (@design, @limit, @compaction) = (scheme.design_on(@site), scheme.limit, scheme.compaction)
+  @known = @slot.value.scheme_for(@site)
+  (@design, @limit, @compaction) = (@known.design_on(@site), @known.limit, @known.compaction)
   @before_stroke = none
   @history.clear()
 }
 
 // Another tab's work on another site is no reason to lose this one's history.
 fn follow_other_tab() {
-  if @slot.value.scheme_for(@site) != finished_work() { load() }
+  if @slot.value.scheme_for(@site) != @known { load() }
 }
 
-fn finished_work() -> Scheme { Scheme(@before_stroke else @design, @limit, @compaction) }
-
 fn save() {
-  (shown, scheme) = (@site, finished_work())
-  @slot.change(it => it.schemes[shown] = copy scheme)
+  (shown, base) = (@site, @known)
+  finished = Scheme(@before_stroke else @design, @limit, @compaction)
+  if @slot.change(it => it.replace(shown, base, finished)) {
+    @known = finished
+  } else {
+    load()
+    toasts.show(
+      "Another tab changed this site first, so your last change wasn't kept.",
+      kind: :warning,
+    )
+  }
 }
 
 // The first dab begins a stroke.

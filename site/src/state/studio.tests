@@ -129,3 +129,15 @@ test "no change loses unheard work on another site, or is lost to it" {
   set_time_limit(120s)
   expect_no_work_lost(:cwm_du)
 }
+
+test "work that a full device refuses stays on the page, and is saved when there's room" {
+  tab = open_tab("/")
+  tab.set_storage_full(true)
+  for column in [9, 30] { paint(tab, "Lower", [(column, 9)]) }
+  expect tab.is_visible("Your changes couldn't be saved on this device.")
+  for site in ["Wheal Prosper", "Blackrigg Bing"] { tab.type("Site", site) }
+  tab.set_storage_full(false)
+  paint(tab, "Lower", [(9, 20)])
+  tab.reload()
+  for (x, y) in [(9, 20), (9, 9), (30, 9)] { expect change_at(tab, x, y) == "Cut 1.00 m" }
+}
