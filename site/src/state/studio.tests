@@ -141,3 +141,14 @@ test "work that a full device refuses stays on the page, and is saved when there
   tab.reload()
   for (x, y) in [(9, 20), (9, 9), (30, 9)] { expect change_at(tab, x, y) == "Cut 1.00 m" }
 }
+
+test "another tab's slider doesn't take away this one's Undo" {
+  (tab, other) = (open_tab("/"), open_tab("/"))
+  paint(tab, "Lower", [(9, 9)])
+  tab.click("Start again")
+  tab.click("Clear my work")
+  other.type("Lost in compaction", "20")
+  expect tab.is_enabled("Undo")
+  tab.click("Undo")
+  expect change_at(tab, 9, 9) == "Cut 1.00 m"
+}
