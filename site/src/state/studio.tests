@@ -152,3 +152,22 @@ test "another tab's slider doesn't take away this one's Undo" {
   tab.click("Undo")
   expect change_at(tab, 9, 9) == "Cut 1.00 m"
 }
+
+test "whatever another tab saves, a stroke and its history last unless the ground changes" {
+  set_time_limit(120s)
+  (field, choice) =
+    each(("Site", "Cwm Du"), ("Steepest allowed", "2"), ("Lost in compaction", "22"))
+  (tab, other) = (open_tab("/"), open_tab("/"))
+  paint(tab, "Lower", [(30, 9)])
+  point(tab, 9, 9)
+  tab.pointer_down()
+  other.type(field, choice)
+  tab.pointer_up()
+  expect change_at(tab, 9, 9) == "Cut 1.00 m"
+  if field != "Site" {
+    expect tab.value(field) == choice and work_shown(tab) == work_shown(other)
+  }
+
+  for _ in 0..2 { tab.click("Undo") }
+  expect change_at(tab, 30, 9) == "Unchanged"
+}
