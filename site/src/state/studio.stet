@@ -45,9 +45,16 @@ fn load() {
   @history.clear()
 }
 
-// Another tab's work on another site is no reason to lose this one's history.
+// Only a change to this site's ground is a reason to lose the stroke and the history. This can run
+// in the middle of `save`, so it compares with `known`, and not with what's on the page.
 fn follow_other_tab() {
-  if @slot.value.scheme_for(@site) != @known { load() }
+  theirs = @slot.value.scheme_for(@site)
+  if theirs == @known { return }
+  if theirs != (Scheme { ..@known, limit: theirs.limit, compaction: theirs.compaction }) {
+    return load()
+  }
+
+  (@known, @limit, @compaction) = (theirs, theirs.limit, theirs.compaction)
 }
 
 fn save() {
