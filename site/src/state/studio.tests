@@ -171,3 +171,13 @@ test "whatever another tab saves, a stroke and its history last unless the groun
   for _ in 0..2 { tab.click("Undo") }
   expect change_at(tab, 30, 9) == "Unchanged"
 }
+
+const unreadable = "Your saved work couldn't be read, so the sites are shown as they were surveyed."
+
+test "the planner is told if the saved work can't be read" {
+  tab = small_job()
+  expect not tab.is_visible(unreadable)
+  tab.store(:local, "regrading", tab.stored(:local, "regrading")?.replace(`"limit":4`, `"limit":9`))
+  tab.reload()
+  expect change_at(tab, 2, 26) == "Unchanged" and tab.is_visible(unreadable)
+}
