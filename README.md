@@ -17,7 +17,7 @@ It's written in Stet, whose pages are experimental, and has only been tried in C
 4. Pick a haul from the list to trace it on the map, or download the list as CSV.
 5. Open the **3D model** to turn the site, paint on it, or play the change from survey to design.
 
-Your work on each site is saved in the browser, and its tabs share it. If two change a site at once, the first change is kept, and the other tab says so. Help lists the keys.
+Your work on each site is saved in the browser, and its tabs share it. If two change a site at once, the first change is kept, and the other tab says so. If the save can't be read, the page says that too, and the next change moves it to the key `regrading.unread`. Help lists the keys.
 
 ## How it measures
 

@@ -28,6 +28,7 @@ body { background: var(--desk) }
   h1 { margin: 0; font-size: 21px }
   select { width: auto }
   p { flex: 1 1 16rem; margin: 0 }
+  .unreadable { flex-basis: 100%; font-weight: 600 }
 }
 
 .drawings { grid-area: drawings; min-width: 0; padding: 8px 16px }

@@ -27,6 +27,7 @@ pub var history = History<Design>.new(max_steps: 100)
 // While a stroke is being painted, this is the design as it was when the stroke began.
 var before_stroke: Design? = none
 
+pub live is_save_unreadable = @slot.is_unreadable
 pub live is_painting = @before_stroke is not none
 pub live heights = @design.heights()
 pub live steep = steep_cells(@heights, @limit)

@@ -180,4 +180,9 @@ test "the planner is told if the saved work can't be read" {
   tab.store(:local, "regrading", tab.stored(:local, "regrading")?.replace(`"limit":4`, `"limit":9`))
   tab.reload()
   expect change_at(tab, 2, 26) == "Unchanged" and tab.is_visible(unreadable)
+
+  // New work replaces it, and a copy is kept.
+  damaged = tab.stored(:local, "regrading")
+  paint(tab, "Lower", [(9, 9)])
+  expect not tab.is_visible(unreadable) and tab.stored(:local, "regrading.unread") == damaged
 }

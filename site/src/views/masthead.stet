@@ -23,6 +23,11 @@ pub view Masthead() {
       <button class="ghost" on.click={await ask_to_start_again()}>"Start again"</button>
       <button class="ghost" on.click={@shows_help = true}>"Help"</button>
     </div>
+    if studio.is_save_unreadable {
+      <p class="unreadable" role="alert">
+        "Your saved work couldn't be read, so the sites are shown as they were surveyed."
+      </p>
+    }
   </header>
   <dialog.ConfirmDialog/>
   if @shows_help { <Help on.close={@shows_help = false}/> }
