@@ -22,3 +22,12 @@ test "a locked peak is banked up, and one beside the boundary stays steep" {
   expect design.plots[cell_at(column, 15)].height == 4000
   expect steep_cells(design.heights(), 4).has(true) == stays_steep
 }
+
+test "easing a spike doesn't spoil a safe slope between locks, far away" {
+  mound = [(1, 14), (2, 14), (3, 14), (1, 15), (3, 15), (1, 16), (2, 16), (3, 16)]
+  var design = field_with(mound.map(((x, y)) => (x, y, 250)) + [(2, 15, 500), (30, 15, 400)])
+  design.set_locked(cell_at(2, 15), true)
+  expect steep_cells(design.heights(), 4).count(it => it) == 9
+  ease(edit design, 4)
+  expect steep_cells(design.heights(), 4).count(it => it) == 0
+}
