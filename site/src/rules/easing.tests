@@ -1,4 +1,4 @@
-import ./fields { field_with }
+import ./fields { field_with, level_field }
 import ./sites { Site }
 
 test "easing leaves nothing too steep on any site, at any limit" {
@@ -30,4 +30,53 @@ test "easing a spike doesn't spoil a safe slope between locks, far away" {
   expect steep_cells(design.heights(), 4).count(it => it) == 9
   ease(edit design, 4)
   expect steep_cells(design.heights(), 4).count(it => it) == 0
+}
+
+type West = Int where 1 <= it <= 16
+type Row = Int where 1 <= it <= 30
+type Rise = Int where -1500 <= it <= 1500
+
+// A level field with mounds or hollows whose sides are just at the limit, and whose tips are
+// locked.
+fn tight_design(tips: [(West, Row)], is_hollow: Bool, limit: Limit) -> Design {
+  (straight, diagonal) = (1000 / limit, 1400 / limit)
+  var design = level_field()
+  design.reshape(List.filled_by(cell_count, cell => {
+    sizes = tips.map(((x, y)) => {
+      (across, down) = ((column_of(cell) - x).abs(), (row_of(cell) - y).abs())
+      fall = min(across, down) * diagonal + (across - down).abs() * straight
+      max(min(min(x, min(y, 31 - y)) * straight, 2000) - fall, 0)
+    })
+
+    2000 + (sizes.max() else 0) * if is_hollow { -1 } else { 1 }
+  }))
+
+  for (x, y) in tips { design.set_locked(cell_at(x, y), true) }
+  design
+}
+
+test "wherever the locks leave room for safe slopes, easing finds them" (
+  tips: [(West, Row)],
+  is_hollow: Bool,
+  locks: [(West, Row)],
+  damage: [(Cell, Rise)],
+  has_tower: Bool,
+  limit: Limit,
+) {
+  set_time_limit(120s)
+  var design = tight_design(tips, is_hollow, limit)
+  expect not steep_cells(design.heights(), limit).has(true)
+  for (x, y) in locks { design.set_locked(cell_at(x, y), true) }
+
+  // A locked tower by the east boundary can never be made safe, which is no excuse elsewhere.
+  var heights = design.heights()
+  for (cell, rise) in damage { heights[cell] = 2000 + rise }
+  if has_tower { heights[cell_at(46, 15)] = 2800 }
+  design.reshape(heights)
+  design.set_locked(cell_at(46, 15), has_tower)
+
+  ease(edit design, limit)
+  for cell, is_steep in steep_cells(design.heights(), limit) {
+    expect not is_steep or (has_tower and column_of(cell) > 40)
+  }
 }
