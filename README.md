@@ -50,7 +50,7 @@ The brief left these open.
 - Locks hold through mixed sessions of strokes, Escape, Undo, Redo, changes of site and reloads, in which the page shows and saves what a plain model has (`session.tests`). Each kind of change survives a reload, and two tabs share their work.
 - While there's no plan, as during a stroke, the ledger has the surplus and shortage that the plan will.
 - Which cells are too steep, and what each brush does.
-- Easing and balancing follow the sliders, and together they finish each site. Locks can make either impossible.
+- Easing and balancing follow the sliders, and together they finish each site. Locks can make either impossible, but easing finds safe slopes wherever they leave room.
 - All that the page shows, including the marks on locked and closed ground, and that it never shows hauls for an earlier design.
 
 ## The code

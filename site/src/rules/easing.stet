@@ -1,7 +1,9 @@
 // Lets steep ground slump, as loose earth would, until it's within the limit.
 import ./design { Design, Height, max_height }
-import ./grid { Cell, cell_at, cell_count, cell_meters, column_of, columns, row_of, rows }
-import ./slopes { Limit, steep_cells }
+import ./grid {
+  Cell, cell_at, cell_count, cell_meters, column_of, columns, neighbors, row_of, rows,
+}
+import ./slopes { Limit, allowed_drop, steep_cells }
 
 const max_sweeps = 1500
 
@@ -20,7 +22,8 @@ pub fn ease(edit design: Design, limit: Limit) {
     if was.is_locked { design.plots[cell] == was }
   }
 
-  if steep_cells(design.heights(), limit).has(true) { design.reshape(slumped(design, limit)) }
+  if not steep_cells(design.heights(), limit).has(true) { return }
+  design.reshape(trimmed(design, slumped(design, limit), limit))
 }
 
 fn slumped(design: Design, limit: Limit) -> List<Height> {
@@ -66,4 +69,50 @@ fn movable_pairs(design: Design, limit: Limit) -> List<Pair> {
   }
 
   pairs
+}
+
+// Slumping doesn't settle where locks leave room for the limit and no more. This finishes the job
+// at each cell for which they leave a safe height. It changes nothing if no slope is too steep.
+fn trimmed(design: Design, heights: [Height], limit: Limit) -> List<Height> {
+  is_free = design.plots.map(plot => not plot.is_locked)
+
+  // The lowest that a cell may be is the highest that it may be when the site is upside down.
+  ceilings = highest_safe(design.heights(), is_free, limit)
+  floors = upside_down(highest_safe(upside_down(design.heights()), is_free, limit))
+  has_room = List.filled_by(cell_count, cell => is_free[cell] and floors[cell] <= ceilings[cell])
+
+  // At the greatest height, a cell that has no room holds none of the others down.
+  bounded: List<Height> = List.filled_by(cell_count, cell => {
+    if has_room[cell] { heights[cell].clamp(floors[cell], ceilings[cell]) } else { max_height }
+  })
+
+  safe = capped(bounded, has_room, limit)
+  List.filled_by(cell_count, cell => if has_room[cell] { safe[cell] } else { heights[cell] })
+}
+
+fn upside_down(heights: [Height]) -> List<Height> { heights.map(height => max_height - height) }
+
+// How high each free cell could be, given the heights of those that aren't free.
+fn highest_safe(heights: [Height], is_free: [Bool], limit: Limit) -> List<Height> {
+  capped(
+    List.filled_by(cell_count, cell => if is_free[cell] { max_height } else { heights[cell] }),
+    is_free,
+    limit,
+  )
+}
+
+// Lowers each movable cell just until it isn't too far above any of its neighbors.
+fn capped(take heights: List<Height>, is_movable: [Bool], limit: Limit) -> List<Height> {
+  var waiting = Deque<Cell>()
+  for cell in 0..cell_count { waiting.push_back(cell) }
+  while waiting.pop_front() is some(cell) {
+    for other in neighbors[cell] {
+      most = heights[cell] + allowed_drop(cell, other, limit)
+      if not is_movable[other] or heights[other] <= most { continue }
+      heights[other] = most
+      waiting.push_back(other)
+    }
+  }
+
+  heights
 }
