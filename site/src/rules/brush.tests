@@ -26,6 +26,15 @@ test "smoothing spreads a spike over its neighbors" {
   expect rises_after(brush, field_with([(9, 9, 800)])) == [700, 71, 0, 0]
 }
 
+test "smoothing a dent of a centimeter doesn't dig the ground around it" {
+  var design = field_with([(9, 9, -1)])
+  for _ in 0..20 {
+    Brush { tool: :smooth, radius: 8, strength: 100 }.dab(edit design, middle)
+  }
+
+  expect design.plots.count(plot => plot.rise() != 0) <= 1
+}
+
 test "leveling and restoring stop at their goals" {
   mound = field_with([(9, 9, 80)])
   expect rises_after(Brush { tool: :level, radius: 0, strength: 100, level: 2030 }, mound)[0] == 30
