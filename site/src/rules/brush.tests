@@ -50,3 +50,24 @@ test "locking and closing are separate, and each has a tool that undoes it" {
   expect design.plots.count(plot => plot.is_locked) == 156 + 9 - 1
   expect design.plots.count(plot => plot.is_closed) == 21 - 9
 }
+
+type Near = Int where 7 <= it <= 11
+type Rise = Int where -500 <= it <= 500
+
+test "no brush favors cut or fill: it does to a hollow what it does to a mound" (
+  changes: [(Near, Near, Rise)],
+  radius: Radius,
+  strength: Strength,
+) {
+  (tool, opposite) = each(
+    (Tool.raise, Tool.lower),
+    (Tool.smooth, Tool.smooth),
+    (Tool.level, Tool.level),
+    (Tool.restore, Tool.restore),
+  )
+  var mound = field_with(changes.map(((x, y, rise)) => (Int(x), Int(y), Int(rise))))
+  var hollow = field_with(changes.map(((x, y, rise)) => (Int(x), Int(y), -Int(rise))))
+  Brush { tool, radius, strength, level: 2030 }.dab(edit mound, middle)
+  Brush { tool: opposite, radius, strength, level: 1970 }.dab(edit hollow, middle)
+  for cell, plot in mound.plots { expect plot.rise() == -hollow.plots[cell].rise() }
+}
