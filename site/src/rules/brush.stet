@@ -65,7 +65,10 @@ fn Brush.goal(self, plots: [Plot], cell: Cell) -> Int {
   match @tool {
     :raise => max_height
     :lower => 0
-    :smooth => neighbors[cell].sum(other => plots[other].height) / neighbors[cell].size
+    // The neighbors' average is rounded toward the cell's own height, so it favors neither way.
+    :smooth => plots[cell].height
+      + neighbors[cell].sum(other => plots[other].height - plots[cell].height)
+        / neighbors[cell].size
     :level => @level
     :restore => plots[cell].surveyed
     :lock | :unlock | :close | :open => plots[cell].height
