@@ -1,3 +1,4 @@
+import ../rules/design { Sample }
 import ../rules/fields { level_field }
 import ../rules/grid { cell_at, cell_count }
 import ../rules/sites { Site }
@@ -31,4 +32,30 @@ test "the model shows that Cwm Du's bridge has been closed" {
 
 test "the model reddens steep ground that's closed" {
   expect model_tint(true, false, true).x > model_tint(false, false, true).x + 15.0
+}
+
+// The plot and its tint, with the marks that are given: steep, locked and closed, in that order.
+fn marked(cover: Cover, rise: Int, marks: [Bool]) -> (Plot, Color) {
+  var design = Design(List.filled(cell_count, Sample { cover, height: 2000 }))
+  design.reshape(List.filled(cell_count, 2000 + rise))
+  design.set_locked(500, marks[1])
+  design.set_closed(500, marks[2])
+  (design.plots[500], model(design, List.filled(cell_count, marks[0]), 1.0)[500])
+}
+
+test "each mark shows on the model, on any ground and beside any other marks" {
+  (cover, rise) = (Cover.all[each(0..6)], each(0, 300))
+  var marks: List<Bool> = [each(false, true), each(false, true), each(false, true)]
+  mark = each(0..3)
+  marks[mark] = false
+  (plain_plot, plain) = marked(cover, rise, marks)
+  marks[mark] = true
+  (plot, tint) = marked(cover, rise, marks)
+
+  // Ground that's always locked, or always closed, is drawn as itself.
+  match mark {
+    0 => expect tint.x - tint.y > plain.x - plain.y + 30.0
+    1 => expect plot == plain_plot or tint.length() < plain.length() - 25.0
+    else => expect plot == plain_plot or tint.z - tint.y > plain.z - plain.y + 30.0
+  }
 }
