@@ -40,16 +40,15 @@ pub fn landform(design: Design, steep: [Bool]) -> List<Color> {
 pub fn model(design: Design, steep: [Bool], progress: F64) -> List<Color> {
   List.filled_by(design.plots.size, cell => {
     plot = design.plots[cell]
-    if plot.cover == :water { return open_water }
-    if plot.cover == :track { return gravel }
-    var color = ground_color(plot.cover).mix(surface_color(plot, steep[cell]), progress * progress)
-    if plot.is_closed and not plot.cover.is_barrier {
-      color = color.mix(closed_purple, 0.6)
-    } else if steep[cell] and progress == 1.0 {
-      color = color.mix(steep_red, 0.35)
+    var color = match plot.cover {
+      :water => open_water
+      :track => gravel
+      else => ground_color(plot.cover).mix(surface_color(plot, steep[cell]), progress * progress)
     }
 
-    if plot.is_locked { color.scale(0.82) } else { color }
+    if plot.is_closed and not plot.cover.is_barrier { color = color.mix(closed_purple, 0.6) }
+    if steep[cell] and progress == 1.0 { color = color.mix(steep_red, 0.35) }
+    if plot.is_locked and plot.cover is not :water | :track { color.scale(0.82) } else { color }
   })
 }
 

@@ -52,8 +52,11 @@ test "ground that's locked and closed on the model is marked there" {
   before = summit_color(tab)
   dab_summit(tab, "Lock")
   expect summit_color(tab).r < before.r - 15 and summit_color(tab).b < summit_color(tab).r
+  expect summit_color(tab).b <= summit_color(tab).g
+
+  // The summit is too steep, so it stays red as it turns purple.
   dab_summit(tab, "Close")
-  expect summit_color(tab).b > summit_color(tab).r
+  expect summit_color(tab).r > summit_color(tab).b > summit_color(tab).g + 15
 }
 
 fn dab_summit(tab: BrowserTab, tool: Str) {
