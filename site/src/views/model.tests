@@ -59,6 +59,13 @@ test "ground that's locked and closed on the model is marked there" {
   expect summit_color(tab).r > summit_color(tab).b > summit_color(tab).g + 15
 }
 
+test "the key has tints for the model, and patterns for the maps" {
+  tab = open_tab("/")
+  expect tab.count(css(".key")) == 1 and tab.count(css(".key.tinted")) == 0
+  tab.click("3D model")
+  expect tab.count(css(".key.tinted")) == 1
+}
+
 fn dab_summit(tab: BrowserTab, tool: Str) {
   tab.click(tool)
   tab.point_at(css(".board"), summit(tab).x, summit(tab).y)
