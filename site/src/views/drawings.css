@@ -9,6 +9,8 @@
 .steep { --ink: var(--steep); --pattern: repeating-linear-gradient(135deg, var(--ink) 0 1px, transparent 1px 3px) }
 .locked { --ink: currentColor; --pattern: radial-gradient(var(--ink) 1px, transparent 1.3px) 0 0 / 5px 5px }
 .closed { --ink: #8a4cc2 }
+.tinted .steep { --ink: #b8584e; --pattern: var(--ink) }
+.tinted .locked { --ink: #7f8862; --pattern: var(--ink) }
 
 .insets { display: grid; grid-template-columns: 13fr 7fr; gap: 10px }
 .preview { justify-content: center; padding: 0; background: var(--sky) }

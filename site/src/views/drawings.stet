@@ -73,7 +73,7 @@ view LayeredMap() {
 }
 
 view Key() {
-  <ul class="key" aria-label="Key">
+  <ul class="key" class.tinted={viewing.layer == :model} aria-label="Key">
     if viewing.layer == :earthworks {
       <li class="cut">"Cut"</li>
       <li class="fill">"Fill"</li>
