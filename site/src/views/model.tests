@@ -1,5 +1,7 @@
 import test_tabs { BrowserTab, TestColor, css, open_tab, wait }
 import ../planner { text_of }
+import ../rules/grid { cell_at }
+import ../rules/sites { Site }
 
 with test_tabs
 
@@ -71,4 +73,32 @@ fn dab_summit(tab: BrowserTab, tool: Str) {
   tab.point_at(css(".board"), summit(tab).x, summit(tab).y)
   tab.pointer_down()
   tab.pointer_up()
+}
+
+fn point_on_model(tab: BrowserTab, cell: Cell, degrees: Int) {
+  meters = F64(Site.blackrigg.surveyed().plots[cell].surveyed - 20) / 100.0
+  at = Camera(degrees)
+    .project(middle_of(cell), meters)
+    .scale(tab.bounding_box(css(".board")).width / 480.0)
+  tab.point_at(css(".board"), at.x, at.y)
+}
+
+// Raises two far corners of the site in one stroke, which goes from one to the other through the
+// sky.
+fn raise_by_way_of_sky(degrees: Int, pause: Duration) -> BrowserTab {
+  tab = open_tab("/")
+  tab.click("3D model")
+  for (field, choice) in [("Turn", "{degrees}"), ("Width", "0")] { tab.type(field, choice) }
+  tab.click("Raise")
+  point_on_model(tab, cell_at(2, 27), degrees)
+  tab.pointer_down()
+  tab.point_at(css(".board"), 8.0, 8.0)
+  wait(pause)
+  point_on_model(tab, cell_at(45, 17), degrees)
+  tab.pointer_up()
+  tab
+}
+
+test "a drag that leaves the model and comes back doesn't paint a line across it" {
+  expect text_of(raise_by_way_of_sky(24, 0s), ".needed .amount") == "200 m³"
 }
