@@ -102,3 +102,14 @@ fn raise_by_way_of_sky(degrees: Int, pause: Duration) -> BrowserTab {
 test "a drag that leaves the model and comes back doesn't paint a line across it" {
   expect text_of(raise_by_way_of_sky(24, 0s), ".needed .amount") == "200 m³"
 }
+
+test "the brush does nothing while it's off the model, however long that is, from any side" {
+  set_time_limit(120s)
+  tab = raise_by_way_of_sky(each(0, 24, 180), each(0s, 1s))
+  rises = planner.saved_scheme(tab, :blackrigg).design_on(:blackrigg).plots.map(plot => plot.rise())
+  expect rises[cell_at(2, 27)] == 100 and rises[cell_at(45, 17)] == 100 and rises.sum() == 200
+
+  // It's still one stroke.
+  tab.click("Undo")
+  expect tab.is_disabled("Undo")
+}
