@@ -6,6 +6,9 @@ import ./studio
 pub var brush = Brush { tool: :lower, radius: 3, strength: 100 }
 pub var cursor: Cell = cell_at(15, 13)
 
+// On the model, a stroke can pass through the sky, where it paints nothing.
+var is_off_ground = false
+
 pub fn choose(tool: Tool) {
   studio.end_stroke()
   @brush.tool = tool
@@ -15,7 +18,7 @@ pub fn set_radius(radius: Radius) { @brush.radius = radius }
 pub fn set_strength(strength: Strength) { @brush.strength = strength }
 
 pub fn press(cell: Cell) {
-  @cursor = cell
+  (@cursor, @is_off_ground) = (cell, false)
   @brush.level = studio.heights[cell]
   studio.dab(@brush, cell)
 }
@@ -23,11 +26,14 @@ pub fn press(cell: Cell) {
 // A quick drag dabs each cell on its way, so that a fence has no gaps.
 pub fn move_to(cell: Cell) {
   if studio.is_painting {
-    for passed in cells_toward(@cursor, cell) { studio.dab(@brush, passed) }
+    way: List<Cell> = if @is_off_ground { [cell] } else { cells_toward(@cursor, cell) }
+    for passed in way { studio.dab(@brush, passed) }
   }
 
-  @cursor = cell
+  (@cursor, @is_off_ground) = (cell, false)
 }
+
+pub fn leave_ground() { @is_off_ground = true }
 
 pub fn move_by(east: Int, south: Int) {
   move_to(nearest_cell(column_of(@cursor) + east, row_of(@cursor) + south))
@@ -35,7 +41,7 @@ pub fn move_by(east: Int, south: Int) {
 
 // A brush that's held still goes on working, after a pause that lets a click be a single dab.
 task keep_dabbing {
-  run while studio.is_painting
+  run while studio.is_painting and not @is_off_ground
   restart on @cursor
 
   await sleep(250ms)

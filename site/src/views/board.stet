@@ -18,7 +18,7 @@ pub view Board(children: view()) {
 
   fn follow(event: PointerEvent) {
     if studio.is_painting and @holder != event.id { return }
-    painting.move_to(cell_under(event) else return)
+    if cell_under(event) is some(cell) { painting.move_to(cell) } else { painting.leave_ground() }
   }
 
   fn press_key(event: KeyEvent) {
