@@ -20,13 +20,15 @@ pub view Readout() {
         "Fill {meters(plot.rise())}"
       }
     </span>
-    <span id="slope">
-      if slope < 0.01 { "Flat" } else { "Slope 1 in {(1.0 / slope).to_fixed(1)}" }
-    </span>
+    <span id="slope">{slope_text(slope)}</span>
     if studio.steep[painting.cursor] { <span class="badge danger">"Too steep"</span> }
     if plot.is_locked { <span class="badge">"Locked"</span> }
     if plot.is_closed { <span class="badge">"Closed"</span> }
   </p>
+}
+
+fn slope_text(slope: F64) -> Text {
+  if slope < 0.01 { "Flat" } else { "Slope 1 in {(1.0 / slope).to_fixed(1)}" }
 }
 
 fn meters(centimeters: Int) -> Text { "{(F64(centimeters) / 100.0).to_fixed(2)} m" }

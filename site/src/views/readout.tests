@@ -1,7 +1,9 @@
 import test_tabs
 import ../planner { open_design, point, text_of }
-import ../rules/grid { cell_at }
+import ../rules/design { Height }
+import ../rules/grid { cell_at, cell_count }
 import ../rules/sites { Site }
+import ../rules/slopes { is_steep }
 
 test "a slope that's just too steep doesn't read as the limit" with test_tabs {
   var design = Site.blackrigg.surveyed()
@@ -15,4 +17,17 @@ test "a slope that's just too steep doesn't read as the limit" with test_tabs {
   tab = open_design(:blackrigg, design)
   point(tab, 44, 15)
   expect text_of(tab, "#slope, .readout .badge") == "Slope 1 in 3.9 | Too steep"
+}
+
+test "a slope reads as steeper than the limit just when it's too steep" {
+  (cell, neighbor) = (cell_at(9, 9), each(cell_at(10, 9), cell_at(10, 10)))
+  var heights: List<Height> = List.filled(cell_count, 0)
+  for drop in 14..=10_000 {
+    heights[neighbor] = drop
+    shown = slope_text(gradient(heights, cell)).strip_prefix("Slope 1 in ")?.to_float()
+      else panic("it's a slope")
+    for limit in 2..=5 {
+      expect (shown < F64(limit)) == is_steep(heights, cell, limit)
+    }
+  }
 }
