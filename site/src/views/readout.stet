@@ -27,8 +27,9 @@ pub view Readout() {
   </p>
 }
 
+// Rounds toward steeper, so that a slope that's just over the limit never reads as within it.
 fn slope_text(slope: F64) -> Text {
-  if slope < 0.01 { "Flat" } else { "Slope 1 in {(1.0 / slope).to_fixed(1)}" }
+  if slope < 0.01 { "Flat" } else { "Slope 1 in {((10.0 / slope).floor() / 10.0).to_fixed(1)}" }
 }
 
 fn meters(centimeters: Int) -> Text { "{(F64(centimeters) / 100.0).to_fixed(2)} m" }
