@@ -10,6 +10,8 @@ pub fn balance(edit design: Design, compaction: Compaction, limit: Limit) {
     if was.is_locked { design.plots[cell] == was }
   }
 
+  claim every cell, was in old design.plots { design.plots[cell].is_reshaped_from(was) }
+
   design.reshape(balanced(design, compaction, limit))
 }
 

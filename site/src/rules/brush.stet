@@ -13,12 +13,21 @@ pub type Strength = Int where 10 <= it <= 200
 // `level` is the height that the tool of that name works toward.
 pub data Brush { tool: Tool, radius: Radius, strength: Strength, level: Height = 0 }
 
+// Only Unlock takes off a lock, and only Reopen takes off a closure.
+spec fn Tool.spares(self, was: Plot, now: Plot) -> Bool {
+  (self == :unlock or now.is_locked or not was.is_locked)
+    and (self == :open or now.is_closed or not was.is_closed)
+}
+
 pub fn Brush.dab(self, edit design: Design, center: Cell) {
   // Whatever the tool, locked cells never change height, and the survey is never altered.
   claim every cell, was in old design.plots {
     design.plots[cell].surveyed == was.surveyed
       and (not was.is_locked or design.plots[cell].height == was.height)
   }
+
+  // Nor can a dab free a cell for the next one, or for a truck, unless that's what the tool is for.
+  claim every cell, was in old design.plots { @tool.spares(was, design.plots[cell]) }
 
   match @tool {
     :lock | :unlock | :close | :open => @mark(edit design, center)
@@ -27,9 +36,12 @@ pub fn Brush.dab(self, edit design: Design, center: Cell) {
 }
 
 fn Brush.mark(self, edit design: Design, center: Cell) {
+  require @tool is :lock | :unlock | :close | :open
   claim every cell, was in old design.plots {
     design.plots[cell].surveyed == was.surveyed and design.plots[cell].height == was.height
   }
+
+  claim every cell, was in old design.plots { @tool.spares(was, design.plots[cell]) }
 
   for cell in 0..cell_count {
     if not @covers(center, cell) { continue }

@@ -25,6 +25,11 @@ pub data Plot { cover: Cover, surveyed: Height, height: Height, is_locked: Bool,
 // Centimeters of fill, or of cut if it's negative.
 pub fn Plot.rise(self) -> Int { @height - @surveyed }
 
+// It's the same ground with the same marks, though perhaps at another height.
+pub spec fn Plot.is_reshaped_from(self, was: Plot) -> Bool {
+  self == Plot { ..was, height: @height }
+}
+
 pub fn is_protected(cell: Cell, cover: Cover) -> Bool { is_boundary(cell) or cover.is_preserved }
 
 pub type Design { pub readonly plots: List<Plot> } where plots.size == cell_count

@@ -22,6 +22,8 @@ pub fn ease(edit design: Design, limit: Limit) {
     if was.is_locked { design.plots[cell] == was }
   }
 
+  claim every cell, was in old design.plots { design.plots[cell].is_reshaped_from(was) }
+
   if not steep_cells(design.heights(), limit).has(true) { return }
   design.reshape(trimmed(design, slumped(design, limit), limit))
 }

@@ -35,7 +35,9 @@ pub fn Saved.scheme_for(self, site: Site) -> Scheme {
 pub fn Saved.replace(edit self, site: Site, base: Scheme, next: Scheme) -> Bool {
   claim result == ((old self).scheme_for(site) == base)
   claim if result { @schemes.get(site) == next } else { identical(self, old self) }
-  claim every other: Site { other == site or @schemes.get(other) == (old @schemes).get(other) }
+  claim every other: Site {
+    other == site or @schemes.get(other) == (old @schemes).get(other)
+  }
 
   if @scheme_for(site) != base { return false }
   @schemes[site] = next
