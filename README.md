@@ -35,9 +35,9 @@ The brief left these open.
 ## What's proved
 
 - **Every unit dug is placed or is surplus, and every unit of fill has a source or is a shortage.** That holds at each cell of every plan (`plan.stet`), and the amounts are the design's cut, less compaction, and its fill (`earthworks.stet`).
-- **All of it is listed.** For each map square, the lines that go to the table and the CSV add up to what's dug there and to what's needed there, and their surplus and shortage are the plan's (`listing.stet`). Their distances, which square a cell is in, and turning the lines into rows and text are only tested.
+- **All of it is listed.** For each map square, the lines that go to the table and the CSV add up to what's dug there and to what's needed there, and the volume hauled between any two squares, the surplus and the shortage are the plan's (`listing.stet`). Their distances, which square a cell is in, and turning the lines into rows and text are only tested.
 - **Locked cells never change height** in a dab of any brush, an easing or a balancing, and of those only Unlock takes off a lock, and only Reopen a closure. In every design, the boundary and preserved ground are at their surveyed heights (`design.stet`). A design comes back from the record that's saved with the same heights, locks and closures (`saved.stet`). Which cells are the boundary, storing that record, Escape, Undo and Redo are only tested.
-- **Hauls never cross closed ground.** Each route goes from neighbor to neighbor, and has no closed cell in it (`plan.stet`). Gathering hauls by map square makes up no other routes (`schedule.stet`). Which cells are neighbors, the rule about corners, and drawing the arrows are only tested.
+- **Hauls never cross closed ground.** Each route goes from neighbor to neighbor, and has no closed cell in it (`plan.stet`). Gathering hauls by map square makes up no other routes, and each line's routes add up to its volume (`schedule.stet`). Which cells are neighbors, the rule about corners, and drawing the arrows are only tested.
 
 ## What's checked on every run
 

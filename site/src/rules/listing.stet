@@ -3,7 +3,8 @@ import csv
 import ./grid { Cell, cell_count }
 import ./plan { Haul, Plan, brought_to, taken_from }
 import ./schedule {
-  Square, by_square, hauled_from, hauled_to, mean_meters, movements, square_of, total_in,
+  Square, by_square, hauled_between, hauled_from, hauled_to, mean_meters, movements, square_of,
+  total_in,
 }
 
 pub type Item = haul(from: Square, to: Square) | surplus(Square) | shortage(Square)
@@ -40,6 +41,13 @@ pub fn lines_of(plan: Plan) -> List<Line> {
     result.sum(line => line.needed_in(square)) == total_in(plan.works.needed, square)
   }
 
+  // Earth is listed as going just where the plan takes it, and so never across a fence.
+  claim every from: Square {
+    every to: Square {
+      listed(result, :haul(from, to)) == hauled_between(plan.hauls, from, to)
+    }
+  }
+
   // Only what the plan leaves over is listed as left over.
   claim every square: Square {
     listed(result, :surplus(square)) == total_in(plan.surplus, square)
@@ -69,6 +77,14 @@ pub fn lines_of(plan: Plan) -> List<Line> {
 
   prove every square: Square {
     has_totals(lacking, square, 0, 0, 0, total_in(plan.shortage, square))
+  }
+
+  prove every from: Square {
+    every to: Square {
+      listed(hauled, :haul(from, to)) == hauled_between(plan.hauls, from, to)
+        and listed(spare, :haul(from, to)) == 0
+        and listed(lacking, :haul(from, to)) == 0
+    }
   }
 
   prove every square: Square { adds_up(plan, square) } by { square_adds_up(plan, square) }

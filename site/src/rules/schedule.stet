@@ -31,6 +31,14 @@ pub spec fn hauled_to(hauls: [Haul], square: Square) -> Int {
   hauls.sum(haul => if square_of(haul.to()) == square { haul.volume } else { 0 })
 }
 
+pub spec fn hauled_between(hauls: [Haul], from: Square, to: Square) -> Int {
+  hauls.sum(haul => if square_of(haul.from()) == from and square_of(haul.to()) == to {
+    haul.volume
+  } else {
+    0
+  })
+}
+
 // All the hauls from one square to another.
 pub data Movement { from: Square, to: Square, volume: Int = 0, hauls: List<Haul> = [] }
 
@@ -38,6 +46,7 @@ pub fn Movement.name(self) -> Text { "{@from.name()} to {@to.name()}" }
 
 spec fn Movement.is_among(self, hauls: [Haul]) -> Bool {
   @hauls.size > 0
+    and @volume == @hauls.sum(haul => haul.volume)
     and (every haul in @hauls {
       hauls.has(haul) and square_of(haul.from()) == @from and square_of(haul.to()) == @to
     })
@@ -53,7 +62,14 @@ pub fn movements(hauls: [Haul]) -> List<Movement> {
     result.sum(it => if it.to == square { it.volume } else { 0 }) == hauled_to(hauls, square)
   }
 
-  // The arrows are drawn from these, so gathering mustn't make up a route or misfile one.
+  claim every source: Square {
+    every goal: Square {
+      result.sum(it => if it.from == source and it.to == goal { it.volume } else { 0 })
+        == hauled_between(hauls, source, goal)
+    }
+  }
+
+  // The arrows are drawn from these, so gathering mustn't make up a route, misfile one or drop one.
   claim every movement in result { movement.is_among(hauls) }
 
   var gathered = Map<(Square, Square), Movement>()
@@ -68,6 +84,13 @@ pub fn movements(hauls: [Haul]) -> List<Movement> {
     invariant every square: Square {
       gathered.values().sum(it => if it.to == square { it.volume } else { 0 })
         == hauled_to(hauls[..done], square)
+    }
+
+    invariant every source: Square {
+      every goal: Square {
+        gathered.values().sum(it => if it.from == source and it.to == goal { it.volume } else { 0 })
+          == hauled_between(hauls[..done], source, goal)
+      }
     }
 
     (from, to) = (square_of(haul.from()), square_of(haul.to()))
