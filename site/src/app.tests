@@ -61,6 +61,18 @@ test "a second finger doesn't paint, and an interrupted touch is taken back" {
   expect change_at(tab, 5, 9) == "Unchanged" and tab.is_disabled("Undo")
 }
 
+// A finger doesn't give the board the focus, so no blur ends its stroke.
+test "a finger's stroke is kept if the site is changed before it lifts" {
+  tab = open_tab("/")
+  cell = tab.bounding_box(css(".board")).width / 48.0
+  tab.finger_down(css(".board"), 5.5 * cell, 9.5 * cell)
+  tab.type("Site", "Cwm Du")
+  tab.finger_up()
+  expect change_at(tab, 5, 9) == "Unchanged"
+  tab.type("Site", "Blackrigg Bing")
+  expect change_at(tab, 5, 9) == "Cut 1.00 m"
+}
+
 test "locked ground keeps its height, and the boundary can't be unlocked" {
   tab = open_tab("/")
   tab.type("Width", "0")
