@@ -9,6 +9,14 @@ It's written in Stet, whose pages are experimental, and has only been tried in C
     stet prove          # proves the claims
     stet release        # writes the site to site/dist
 
+## Open questions
+
+- **Should Start again spare locked ground?** It asks first, then takes the planner's locks off and puts that ground back as surveyed. Redo repeats that without asking.
+- **Should closed ground be locked too?** Ease slopes reshapes it, which strands earth there, and Balance earth moves it back toward the survey.
+- **Should Ease slopes leave safe ground alone?** If any cell is too steep, it takes all the site's slopes to 92% of the limit where it can. That leaves room for balancing, but can unbalance a finished design.
+- **Should saves outlast a crash?** A browser that's killed can lose about a minute of them. Stet's `:unsent` area wouldn't, but saved work would have to be moved there.
+- **Should Undo outlast a change of site, and the table's order a change of design?** Neither does.
+
 ## Using it
 
 1. Choose one of three made-up sites. Drag over it to raise, lower, smooth or level the ground until nothing is red, or press **Ease slopes**.
@@ -17,7 +25,7 @@ It's written in Stet, whose pages are experimental, and has only been tried in C
 4. Pick a haul from the list to trace it on the map, or download the list as CSV.
 5. Open the **3D model** to turn the site, paint on it, or play the change from survey to design.
 
-Your work on each site is saved in the browser, and its tabs share it. If two change a site at once, the first change is kept, and the other tab says so. If the save can't be read, the page says that too, and the next change moves it to the key `regrading.unread`. Help lists the keys.
+Your work on each site is saved in the browser, and its tabs share it. A tab that missed another's change to a site gives up its own, and says so. If the save can't be read, the page says that too, and the next change moves it to the key `regrading.unread`. Help lists the keys.
 
 ## How it measures
 
@@ -36,7 +44,7 @@ The brief left these open.
 
 - **Every unit dug is placed or is surplus, and every unit of fill has a source or is a shortage.** That holds at each cell of every plan (`plan.stet`), and the amounts are the design's cut, less compaction, and its fill (`earthworks.stet`).
 - **All of it is listed.** For each map square, the lines that go to the table and the CSV add up to what's dug there and to what's needed there, and the volume hauled between any two squares, the surplus and the shortage are the plan's (`listing.stet`). Their distances, which square a cell is in, and turning the lines into rows and text are only tested.
-- **Locked cells never change height** in a dab of any brush, an easing or a balancing, and of those only Unlock takes off a lock, and only Reopen a closure. In every design, the boundary and preserved ground are at their surveyed heights (`design.stet`). A design comes back from the record that's saved with the same heights, locks and closures (`saved.stet`). Which cells are the boundary, storing that record, Escape, Undo and Redo are only tested.
+- **Locked cells never change height** in a dab of any brush, an easing or a balancing, and of those only Unlock takes off a lock, and only Reopen a closure. In every design, the boundary and preserved ground are at their surveyed heights (`design.stet`). A design comes back from the record that's saved with the same heights, locks and closures, and replacing a site's record is refused unless the new one was made from it (`saved.stet`). Which cells are the boundary, storing that record, which one a change was made from, Escape, Undo and Redo are only tested.
 - **Hauls never cross closed ground.** Each route goes from neighbor to neighbor, and has no closed cell in it (`plan.stet`). Gathering hauls by map square makes up no other routes, and each line's routes add up to its volume (`schedule.stet`). Which cells are neighbors, the rule about corners, and drawing the arrows are only tested.
 
 ## What's checked on every run
@@ -47,7 +55,7 @@ The brief left these open.
 
 - The solver passes its check and agrees with the one in Stet's graph library, on generated designs up to whole sites with long fences and cut-off areas. That one isn't used by the page, since it doesn't give its prices.
 - The table, the CSV and the arrows show all of a whole site's plan, and no arrow is drawn over closed ground.
-- Locks hold through mixed sessions of strokes, Escape, Undo, Redo, changes of site and reloads, in which the page shows and saves what a plain model has (`session.tests`). Each kind of change survives a reload, and two tabs share their work.
+- Locks hold through mixed sessions of strokes, Escape, Undo, Redo, changes of site and reloads, in which the page shows and saves what a plain model has (`session.tests`). Each kind of change survives a reload, and two tabs share their work. No change writes over a save that its tab missed, though the browser can't keep apart two that are milliseconds from each other.
 - While there's no plan, as during a stroke, the ledger has the surplus and shortage that the plan will.
 - Which cells are too steep, and what each brush does.
 - Easing and balancing follow the sliders, and together they finish each site. Locks can make either impossible, but easing finds safe slopes wherever they leave room.
