@@ -1,8 +1,9 @@
-import test_tabs { css, open_tab, wait }
-import ../planner { paint, point, saved_scheme, small_job, text_of }
+import test_tabs { BrowserTab, css, open_tab, wait }
+import ../planner { change_at, marked, paint, point, saved_scheme, small_job, text_of }
 import ../rules/balancing
 import ../rules/earthworks { Compaction }
 import ../rules/easing
+import ../rules/grid { column_of, row_of }
 import ../rules/sites { Site }
 import ../rules/slopes { Limit }
 
@@ -87,4 +88,58 @@ test "easing and balancing work to what the sliders say" {
   expect saved_scheme(tab, :blackrigg).heights == design.heights()
   wait(1s)
   expect text_of(tab, ".report .badge") == "None too steep | Balanced to within 1%"
+}
+
+// Closes a patch 50 m wide, over rows 13 and 14 of Blackrigg Bing.
+fn closed_at(column: Int) -> BrowserTab {
+  tab = open_tab("/")
+  tab.type("Width", "2")
+  paint(tab, "Close", [(column, 13), (column, 14)])
+  tab
+}
+
+fn changes_on_closed_ground(tab: BrowserTab) -> List<Text> {
+  marked(tab, "closed").map(cell => change_at(tab, column_of(cell), row_of(cell)))
+}
+
+test "a site is finished around closed ground, which is left unchanged" {
+  set_time_limit(120s)
+  tab = closed_at(5)
+  tab.click("Ease slopes")
+  expect tab.count(css(".toast")) == 0
+  tab.click("Balance earth")
+  wait(1s)
+  expect changes_on_closed_ground(tab) == List.filled(26, "Unchanged")
+  expect text_of(tab, ".report .badge") == "None too steep | Balanced to within 1%"
+}
+
+test "a closed summit stays too steep, and the page says what to try" {
+  set_time_limit(120s)
+  tab = closed_at(15)
+  before = saved_scheme(tab, :blackrigg)
+  tab.click("Ease slopes")
+  expect tab.is_visible(
+    "Some slopes have no room to spread. Try unlocking or reopening the ground near them."
+  )
+  expect changes_on_closed_ground(tab) == List.filled(26, "Unchanged")
+  expect not marked(tab, "steep").is_empty()
+
+  tab.click("Undo")
+  expect saved_scheme(tab, :blackrigg) == before and marked(tab, "closed").size == 26
+  expect before.heights == Site.blackrigg.surveyed().heights()
+}
+
+test "a brush can fill closed ground, easing leaves that fill, and balancing takes it back" {
+  set_time_limit(120s)
+  tab = open_tab("/")
+  tab.type("Width", "0")
+  tab.type("Strength", "200")
+  paint(tab, "Close", [(40, 26)])
+  paint(tab, "Raise", [(40, 26)])
+  wait(1s)
+  expect change_at(tab, 40, 26) == "Fill 2.00 m" and text_of(tab, ".shortage .amount") == "200 m³"
+  tab.click("Ease slopes")
+  expect change_at(tab, 40, 26) == "Fill 2.00 m"
+  tab.click("Balance earth")
+  expect change_at(tab, 40, 26) == "Unchanged"
 }
