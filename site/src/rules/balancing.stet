@@ -12,7 +12,23 @@ pub fn balance(edit design: Design, compaction: Compaction, limit: Limit) {
 
   claim every cell, was in old design.plots { design.plots[cell].is_reshaped_from(was) }
 
+  // No truck can reach closed ground, so it's never given more cut or more fill.
+  claim every cell, was in old design.plots {
+    if was.is_closed { is_no_more_work(was, design.plots[cell].height) }
+  }
+
   design.reshape(balanced(design, compaction, limit))
+}
+
+spec fn is_no_more_work(was: Plot, height: Height) -> Bool {
+  was.surveyed <= height <= was.height or was.height <= height <= was.surveyed
+}
+
+spec fn spares_closed(before: [Plot], after: [Plot]) -> Bool {
+  after.size == before.size and every cell, was in before {
+    after[cell].is_reshaped_from(was)
+      and (not was.is_closed or is_no_more_work(was, after[cell].height))
+  }
 }
 
 type Draft { plots: List<Plot>, compaction: Compaction, limit: Limit }
@@ -20,17 +36,34 @@ type Draft { plots: List<Plot>, compaction: Compaction, limit: Limit }
 // No truck can go between two areas, so each has to balance by itself.
 fn balanced(design: Design, compaction: Compaction, limit: Limit) -> List<Height> {
   var draft = Draft { plots: design.plots, compaction, limit }
-  for area in areas(design.plots.map(plot => plot.is_closed)) { draft.balance_area(area) }
+  for area in areas(design.plots.map(plot => plot.is_closed)) {
+    invariant spares_closed(design.plots, draft.plots)
+
+    draft.balance_area(area)
+  }
+
   draft.plots.map(plot => plot.height)
 }
 
 // Going a centimeter at a time spreads the change evenly.
 fn Draft.balance_area(edit self, area: [Cell]) {
+  proved require area.size == 1 or every cell in area { @plots.get(cell)?.is_closed == false }
+  claim spares_closed(old @plots, @plots)
+
   movable = area.filter(cell => @plots[cell].rise() != 0 and not @plots[cell].is_locked)
   var spare = area.sum(cell => @spare_from(@plots[cell]))
   loop {
+    invariant spares_closed(old @plots, @plots)
+    invariant if area.size == 1 { spare == @spare_from(@plots[area[0]]) }
+
     spare_before = spare
-    for cell in movable { @nudge(cell, edit spare) }
+    for cell in movable {
+      invariant spares_closed(old @plots, @plots)
+      invariant if area.size == 1 { spare == @spare_from(@plots[area[0]]) }
+
+      @nudge(cell, edit spare)
+    }
+
     if spare == spare_before { return }
   }
 }

@@ -19,7 +19,7 @@ data Pair { a: Cell, b: Cell, drop: F64, a_share: F64, b_share: F64 }
 
 pub fn ease(edit design: Design, limit: Limit) {
   claim every cell, was in old design.plots {
-    if was.is_locked { design.plots[cell] == was }
+    if was.is_locked or was.is_closed { design.plots[cell] == was }
   }
 
   claim every cell, was in old design.plots { design.plots[cell].is_reshaped_from(was) }

@@ -35,14 +35,21 @@ test "easing a spike doesn't spoil a safe slope between locks, far away" {
 type West = Int where 1 <= it <= 16
 type Row = Int where 1 <= it <= 30
 type Rise = Int where -1500 <= it <= 1500
+type Hold = lock | closure
 
-// A level field with mounds or hollows whose sides are just at the limit, and whose tips are
-// locked.
-fn tight_design(tips: [(West, Row)], is_hollow: Bool, limit: Limit) -> Design {
+fn Hold.put_on(self, edit design: Design, cell: Cell) {
+  match self {
+    :lock => design.set_locked(cell, true)
+    :closure => design.set_closed(cell, true)
+  }
+}
+
+// A level field with mounds or hollows whose sides are just at the limit, and whose tips are held.
+fn tight_design(tips: [(West, Row, Hold)], is_hollow: Bool, limit: Limit) -> Design {
   (straight, diagonal) = (1000 / limit, 1400 / limit)
   var design = level_field()
   design.reshape(List.filled_by(cell_count, cell => {
-    sizes = tips.map(((x, y)) => {
+    sizes = tips.map(((x, y, _)) => {
       (across, down) = ((column_of(cell) - x).abs(), (row_of(cell) - y).abs())
       fall = min(across, down) * diagonal + (across - down).abs() * straight
       max(min(min(x, min(y, 31 - y)) * straight, 2000) - fall, 0)
@@ -51,32 +58,37 @@ fn tight_design(tips: [(West, Row)], is_hollow: Bool, limit: Limit) -> Design {
     2000 + (sizes.max() else 0) * if is_hollow { -1 } else { 1 }
   }))
 
-  for (x, y) in tips { design.set_locked(cell_at(x, y), true) }
+  for (x, y, hold) in tips { hold.put_on(edit design, cell_at(x, y)) }
   design
 }
 
-test "wherever the locks leave room for safe slopes, easing finds them" (
-  tips: [(West, Row)],
+test "wherever locked and closed ground leaves room for safe slopes, easing finds them" (
+  tips: [(West, Row, Hold)],
   is_hollow: Bool,
-  locks: [(West, Row)],
+  holds: [(West, Row, Hold)],
   damage: [(Cell, Rise)],
-  has_tower: Bool,
+  tower: Hold?,
   limit: Limit,
 ) {
   set_time_limit(120s)
   var design = tight_design(tips, is_hollow, limit)
   expect not steep_cells(design.heights(), limit).has(true)
-  for (x, y) in locks { design.set_locked(cell_at(x, y), true) }
+  for (x, y, hold) in holds { hold.put_on(edit design, cell_at(x, y)) }
 
-  // A locked tower by the east boundary can never be made safe, which is no excuse elsewhere.
+  // A held tower by the east boundary can never be made safe, which is no excuse elsewhere.
   var heights = design.heights()
-  for (cell, rise) in damage { heights[cell] = 2000 + rise }
-  if has_tower { heights[cell_at(46, 15)] = 2800 }
-  design.reshape(heights)
-  design.set_locked(cell_at(46, 15), has_tower)
+  for (cell, rise) in damage {
+    if not design.plots[cell].is_closed { heights[cell] = 2000 + rise }
+  }
 
+  if tower is not none { heights[cell_at(46, 15)] = 2800 }
+  design.reshape(heights)
+  if tower is some(hold) { hold.put_on(edit design, cell_at(46, 15)) }
+
+  closed_before = design.plots.filter(plot => plot.is_closed)
   ease(edit design, limit)
+  expect design.plots.filter(plot => plot.is_closed) == closed_before
   for cell, is_steep in steep_cells(design.heights(), limit) {
-    expect not is_steep or (has_tower and column_of(cell) > 40)
+    expect not is_steep or (tower is not none and column_of(cell) > 40)
   }
 }

@@ -42,8 +42,14 @@ pub fn meters_along(route: [Cell]) -> Int {
   meters
 }
 
+pub spec fn is_open_or_alone(closed: [Bool], area: [Cell]) -> Bool {
+  area.size == 1 or every cell in area { closed.get(cell) == false }
+}
+
 // The parts that closed ground cuts the site into. Each closed cell is a part by itself.
 pub fn areas(closed: [Bool]) -> List<List<Cell>> {
+  claim every area in result { is_open_or_alone(closed, area) }
+
   var found = List<List<Cell>>(), is_seen = List.filled(cell_count, false)
   for start in 0..cell_count {
     if not is_seen[start] { found.push(area_around(closed, start, edit is_seen)) }
@@ -53,11 +59,17 @@ pub fn areas(closed: [Bool]) -> List<List<Cell>> {
 }
 
 fn area_around(closed: [Bool], start: Cell, edit is_seen: List<Bool>) -> List<Cell> {
+  claim is_open_or_alone(closed, result)
+
   var area = List<Cell>(), waiting: List<Cell> = [start]
   is_seen[start] = true
   while waiting.pop() is some(cell) {
+    invariant is_open_or_alone(closed, area + waiting)
+
     area.push(cell)
     for other in neighbors[cell] {
+      invariant is_open_or_alone(closed, area + waiting)
+
       if is_seen[other] or not can_step(closed, cell, other) { continue }
       is_seen[other] = true
       waiting.push(other)
