@@ -1,5 +1,5 @@
 // Lets steep ground slump, as loose earth would, until it's within the limit.
-import ./design { Design, Height, max_height }
+import ./design { Design, Height, Plot, max_height }
 import ./grid {
   Cell, cell_at, cell_count, cell_meters, column_of, columns, neighbors, row_of, rows,
 }
@@ -28,11 +28,14 @@ pub fn ease(edit design: Design, limit: Limit) {
   design.reshape(trimmed(design, slumped(design, limit), limit))
 }
 
+// No truck could bring earth to closed ground or take it away, so that's held as locked ground is.
+fn is_held(plot: Plot) -> Bool { plot.is_locked or plot.is_closed }
+
 fn slumped(design: Design, limit: Limit) -> List<Height> {
   pairs = movable_pairs(design, limit)
   var heights = design.plots.map(plot => F64(plot.height))
 
-  // Ground that's held between locks may never settle.
+  // Ground that lies between held cells may never settle.
   for _ in 0..max_sweeps {
     if sweep(pairs, edit heights) < settled_centimeters { break }
   }
@@ -56,7 +59,7 @@ fn sweep(pairs: [Pair], edit heights: List<F64>) -> F64 {
 }
 
 fn movable_pairs(design: Design, limit: Limit) -> List<Pair> {
-  shares = design.plots.map(plot => if plot.is_locked { 0.0 } else { 0.5 })
+  shares = design.plots.map(plot => if is_held(plot) { 0.0 } else { 0.5 })
   var pairs = List<Pair>()
   for (east, south) in directions {
     drop = F64(east).hypot(F64(south)) * F64(cell_meters * 100) / F64(limit) * share_of_limit
@@ -73,10 +76,10 @@ fn movable_pairs(design: Design, limit: Limit) -> List<Pair> {
   pairs
 }
 
-// Slumping doesn't settle where locks leave room for the limit and no more. This finishes the job
-// at each cell for which they leave a safe height. It changes nothing if no slope is too steep.
+// Slumping doesn't settle where held cells leave room for the limit and no more. This finishes the
+// job at each cell for which they leave a safe height. It changes nothing if no slope is too steep.
 fn trimmed(design: Design, heights: [Height], limit: Limit) -> List<Height> {
-  is_free = design.plots.map(plot => not plot.is_locked)
+  is_free = design.plots.map(plot => not is_held(plot))
 
   // The lowest that a cell may be is the highest that it may be when the site is upside down.
   ceilings = highest_safe(design.heights(), is_free, limit)
@@ -89,7 +92,10 @@ fn trimmed(design: Design, heights: [Height], limit: Limit) -> List<Height> {
   })
 
   safe = capped(bounded, has_room, limit)
-  List.filled_by(cell_count, cell => if has_room[cell] { safe[cell] } else { heights[cell] })
+  List.filled_by(cell_count, cell => {
+    if not is_free[cell] { return design.plots[cell].height }
+    if has_room[cell] { safe[cell] } else { heights[cell] }
+  })
 }
 
 fn upside_down(heights: [Height]) -> List<Height> { heights.map(height => max_height - height) }

@@ -40,7 +40,9 @@ pub view SlopeCheck() {
 fn ease() {
   studio.ease()
   if @steep_count > 0 {
-    toasts.show("Some slopes have no room to spread. Try unlocking the ground near them.")
+    toasts.show(
+      "Some slopes have no room to spread. Try unlocking or reopening the ground near them."
+    )
   }
 }
 
