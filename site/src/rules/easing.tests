@@ -1,4 +1,5 @@
-import ./fields { field_with, level_field }
+import ./balancing { balance }
+import ./fields { field_with, level_field, moved_cells }
 import ./sites { Site }
 
 test "easing leaves nothing too steep on any site, at any limit" {
@@ -30,6 +31,34 @@ test "easing a spike doesn't spoil a safe slope between locks, far away" {
   expect steep_cells(design.heights(), 4).count(it => it) == 9
   ease(edit design, 4)
   expect steep_cells(design.heights(), 4).count(it => it) == 0
+}
+
+test "a slope that's just at the limit stays, while a spike elsewhere slumps" {
+  var design = field_with([(9, 9, 250), (30, 15, 400)])
+  ease(edit design, 4)
+  expect not steep_cells(design.heights(), 4).has(true)
+  expect design.plots[cell_at(9, 9)].rise() == 250
+  expect neighbors[cell_at(9, 9)].all(cell => design.plots[cell].rise() == 0)
+}
+
+test "a slope that's just at the limit stays, even beside ground that slumps" {
+  var design = field_with([(9, 15, 400), (11, 15, 250)])
+  ease(edit design, 4)
+  expect design.plots[cell_at(10, 15)].rise() > 0
+  expect design.plots[cell_at(11, 15)].rise() == 250 and design.plots[cell_at(12, 15)].rise() == 0
+}
+
+test "a bump on the face of a finished tip moves few cells" {
+  var design = Site.blackrigg.surveyed()
+  ease(edit design, 4)
+  balance(edit design, 10, 4)
+  var bumped = design.heights()
+  bumped[cell_at(18, 13)] += 400
+  design.reshape(bumped)
+
+  ease(edit design, 4)
+  expect not steep_cells(design.heights(), 4).has(true)
+  expect moved_cells(bumped, design.heights()).size <= 50
 }
 
 type West = Int where 1 <= it <= 16

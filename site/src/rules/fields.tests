@@ -1,5 +1,5 @@
 // Designs and plans that the tests share.
-import ./design { Design, Sample }
+import ./design { Design, Height, Sample }
 import ./earthworks { Earthworks }
 import ./easing { ease }
 import ./flow
@@ -20,6 +20,15 @@ pub fn field_with(changes: [(Int, Int, Int)]) -> Design {
   for (column, row, rise) in changes { heights[cell_at(column, row)] = 2000 + rise }
   design.reshape(heights)
   design
+}
+
+pub fn moved_cells(before: [Height], after: [Height]) -> List<Cell> {
+  var moved = List<Cell>()
+  for cell in 0..cell_count {
+    if before[cell] != after[cell] { moved.push(cell) }
+  }
+
+  moved
 }
 
 // Closes the ground in a straight line from each post to the next.

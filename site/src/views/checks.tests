@@ -3,6 +3,7 @@ import ../planner { change_at, marked, paint, point, saved_scheme, small_job, te
 import ../rules/balancing
 import ../rules/earthworks { Compaction }
 import ../rules/easing
+import ../rules/fields { moved_cells }
 import ../rules/grid { column_of, row_of }
 import ../rules/sites { Site }
 import ../rules/slopes { Limit }
@@ -142,4 +143,25 @@ test "a brush can fill closed ground, easing leaves that fill, and balancing tak
   expect change_at(tab, 40, 26) == "Fill 2.00 m"
   tab.click("Balance earth")
   expect change_at(tab, 40, 26) == "Unchanged"
+}
+
+test "easing one bump leaves the rest of a finished design as it was" {
+  set_time_limit(120s)
+  tab = open_tab("/")
+  tab.type("Site", "Wheal Prosper")
+  tab.click("Ease slopes")
+  tab.click("Balance earth")
+  tab.type("Width", "0")
+  tab.type("Strength", "200")
+  for _ in 0..2 { paint(tab, "Raise", [(28, 29)]) }
+  expect text_of(tab, "#slopes .badge") == "9 cells too steep"
+
+  bumped = saved_scheme(tab, :prosper).heights
+  tab.click("Ease slopes")
+  wait(1s)
+  for cell in moved_cells(bumped, saved_scheme(tab, :prosper).heights) {
+    expect (column_of(cell) - 28).abs() <= 2 and (row_of(cell) - 29).abs() <= 2
+  }
+
+  expect text_of(tab, ".report .badge") == "None too steep | Balanced to within 1%"
 }
