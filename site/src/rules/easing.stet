@@ -3,7 +3,7 @@ import ./design { Design, Height, Plot, max_height }
 import ./grid {
   Cell, cell_at, cell_count, cell_meters, column_of, columns, neighbors, row_of, rows,
 }
-import ./slopes { Limit, allowed_drop, steep_cells }
+import ./slopes { Limit, allowed_drop, is_steep, steep_cells }
 
 const max_sweeps = 1500
 
@@ -24,8 +24,21 @@ pub fn ease(edit design: Design, limit: Limit) {
 
   claim every cell, was in old design.plots { design.plots[cell].is_reshaped_from(was) }
 
+  // Each cell that moves was too steep, or is joined to one that was by other cells that move.
+  claim spreads_from_steep((old design).heights(), design.heights(), limit)
+
   if not steep_cells(design.heights(), limit).has(true) { return }
   design.reshape(trimmed(design, slumped(design, limit), limit))
+}
+
+// The cells that moved can be listed so that each was too steep, or touches an earlier one.
+spec fn spreads_from_steep(before: [Height], after: [Height], limit: Limit) -> Bool {
+  before.size == cell_count and after.size == cell_count and any moved: List<Cell> {
+    (every cell: Cell { moved.has(cell) == (after[cell] != before[cell]) })
+      and every i, cell in moved {
+        is_steep(before, cell, limit) or any earlier in 0..i { neighbors[moved[earlier]].has(cell) }
+      }
+  }
 }
 
 // No truck could bring earth to closed ground or take it away, so that's held as locked ground is.

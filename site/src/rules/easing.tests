@@ -73,6 +73,29 @@ fn Hold.put_on(self, edit design: Design, cell: Cell) {
   }
 }
 
+// The knolls, or the dips around a pit, stand on every other cell that the slump doesn't reach, so
+// some of them touch it.
+test "slopes that stay within the limit make no difference, however near they are to a slump" (
+  center: (West, Row),
+  rise: Rise,
+  limit: Limit,
+) {
+  set_time_limit(120s)
+  var plain = field_with([(center.0, center.1, rise)]), knolled = copy plain
+  ease(edit plain, limit)
+
+  var heights = knolled.heights(), expected = plain.heights()
+  for cell, plot in plain.plots {
+    if column_of(cell) % 2 + row_of(cell) % 2 > 0 or plot.is_locked or plot.rise() != 0 { continue }
+    heights[cell] = 2000 + 1000 / limit * if rise < 0 { -1 } else { 1 }
+    expected[cell] = heights[cell]
+  }
+
+  knolled.reshape(heights)
+  ease(edit knolled, limit)
+  expect moved_cells(expected, knolled.heights()) == []
+}
+
 // A level field with mounds or hollows whose sides are just at the limit, and whose tips are held.
 fn tight_design(tips: [(West, Row, Hold)], is_hollow: Bool, limit: Limit) -> Design {
   (straight, diagonal) = (1000 / limit, 1400 / limit)
