@@ -12,7 +12,6 @@ It's written in Stet, whose pages are experimental, and has only been tried in C
 ## Open questions
 
 - **Should Start again spare locked ground?** It asks first, then takes the planner's locks off and puts that ground back as surveyed. Redo repeats that without asking.
-- **Should Ease slopes leave safe ground alone?** If any cell is too steep, it takes all the site's slopes to 92% of the limit where it can. That leaves room for balancing, but can unbalance a finished design.
 - **Should saves outlast a crash?** A browser that's killed can lose about a minute of them. Stet's `:unsent` area wouldn't, but saved work would have to be moved there.
 - **Should Undo outlast a change of site, and the table's order a change of design?** Neither does.
 
@@ -32,6 +31,7 @@ The brief left these open.
 
 - A site is 48 by 32 cells of 10 m. Heights are whole centimeters, from 0 to 100 m.
 - A cell is too steep if the slope to any of its eight neighbors is over the limit. A diagonal counts as 14 m.
+- In Ease slopes, ground gives way only where a slope is over the limit, or goes over it as the ground beside it slumps. A slope that gives way ends a little under the limit where there's room, which leaves some for balancing.
 - Trucks step from a cell to any of those neighbors, and can't cut the corner of a closed one. Their distances are on the flat, and take no account of climbing.
 - The boundary, woods, water, tracks and buildings are always locked. Woods, water and buildings are always closed too. Ground that's only locked can be driven over.
 - Your own lock holds a cell at the height that it has then. Undo and Redo bring back a whole design, with the locks that it had, and Start again takes your locks off.
@@ -45,6 +45,7 @@ The brief left these open.
 - **All of it is listed.** For each map square, the lines that go to the table and the CSV add up to what's dug there and to what's needed there, and the volume hauled between any two squares, the surplus and the shortage are the plan's (`listing.stet`). Their distances, which square a cell is in, and turning the lines into rows and text are only tested.
 - **Locked cells never change height** in a dab of any brush, an easing or a balancing, and of those only Unlock takes off a lock, and only Reopen a closure. In every design, the boundary and preserved ground are at their surveyed heights (`design.stet`). A design comes back from the record that's saved with the same heights, locks and closures, and replacing a site's record is refused unless the new one was made from it (`saved.stet`). Which cells are the boundary, storing that record, which one a change was made from, Escape, Undo and Redo are only tested.
 - **Neither Ease slopes nor Balance earth adds cut or fill to closed ground.** Easing leaves each closed cell as it was (`easing.stet`), and balancing leaves it between the height that it had and the survey's (`balancing.stet`).
+- **Each cell that easing moves was too steep, or is joined to one that was by other cells that it moves** (`easing.stet`). Its last step drops any change that isn't. Which cells are too steep and which touch, and how far a slump spreads, are only tested.
 - **Hauls never cross closed ground.** Each route goes from neighbor to neighbor, and has no closed cell in it (`plan.stet`). Gathering hauls by map square makes up no other routes, and each line's routes add up to its volume (`schedule.stet`). Which cells are neighbors, the rule about corners, and drawing the arrows are only tested.
 
 ## What's checked on every run
@@ -59,6 +60,7 @@ The brief left these open.
 - While there's no plan, as during a stroke, the ledger has the surplus and shortage that the plan will.
 - Which cells are too steep, and what each brush does.
 - Easing and balancing follow the sliders, and together they finish each site. Locked or closed ground can make either impossible, but easing finds safe slopes wherever it leaves room, and the page says if any stay too steep.
+- A slope that stays within the limit makes no difference to easing, even beside a slump, and a bump on a finished design moves few cells.
 - All that the page shows, including the marks on locked and closed ground, and that it never shows hauls for an earlier design.
 
 ## The code

@@ -1,9 +1,10 @@
 // Lets steep ground slump, as loose earth would, until it's within the limit.
 import ./design { Design, Height, Plot, max_height }
 import ./grid {
-  Cell, cell_at, cell_count, cell_meters, column_of, columns, neighbors, row_of, rows,
+  Cell, are_neighbors, cell_at, cell_count, cell_meters, column_of, columns, neighbors, row_of,
+  rows,
 }
-import ./slopes { Limit, allowed_drop, is_steep, steep_cells }
+import ./slopes { Limit, allowed_drop, is_steep }
 
 const max_sweeps = 1500
 
@@ -14,8 +15,9 @@ const settled_centimeters = 1.0
 // The knight's moves make a slumped heap round, where neighbors alone would make it an octagon.
 const directions = [(1, 0), (0, 1), (1, 1), (-1, 1), (2, 1), (1, 2), (-1, 2), (-2, 1)]
 
-// Two cells, the most that they may differ by, and how much of any excess each one gives up.
-data Pair { a: Cell, b: Cell, drop: F64, a_share: F64, b_share: F64 }
+// Two cells, the most that they may differ by once they've given way, and how much of any excess
+// each one gives up.
+data Pair { a: Cell, b: Cell, drop: F64, a_share: F64, b_share: F64, has_given_way: Bool = false }
 
 pub fn ease(edit design: Design, limit: Limit) {
   claim every cell, was in old design.plots {
@@ -27,48 +29,83 @@ pub fn ease(edit design: Design, limit: Limit) {
   // Each cell that moves was too steep, or is joined to one that was by other cells that move.
   claim spreads_from_steep((old design).heights(), design.heights(), limit)
 
-  if not steep_cells(design.heights(), limit).has(true) { return }
-  design.reshape(trimmed(design, slumped(design, limit), limit))
+  eased = trimmed(design, slumped(design, limit), limit)
+  design.reshape(joined_changes(design.heights(), eased, limit))
 }
 
 // The cells that moved can be listed so that each was too steep, or touches an earlier one.
 spec fn spreads_from_steep(before: [Height], after: [Height], limit: Limit) -> Bool {
-  before.size == cell_count and after.size == cell_count and any moved: List<Cell> {
-    (every cell: Cell { moved.has(cell) == (after[cell] != before[cell]) })
-      and every i, cell in moved {
-        is_steep(before, cell, limit) or any earlier in 0..i { neighbors[moved[earlier]].has(cell) }
-      }
+  any moved: Listed {
+    are_changes(moved.cells, before, after) and is_spreading(moved.cells, before, limit)
   }
+}
+
+spec data Listed { cells: List<Cell> }
+
+spec fn are_changes(moved: [Cell], before: [Height], after: [Height]) -> Bool {
+  before.size == cell_count
+    and after.size == cell_count
+    and every cell: Cell { moved.has(cell) == (after[cell] != before[cell]) }
+}
+
+spec fn is_spreading(moved: [Cell], before: [Height], limit: Limit) -> Bool {
+  every i, cell in moved { may_move(cell, moved[..i], before, limit) }
+}
+
+spec fn may_move(cell: Cell, earlier: [Cell], before: [Height], limit: Limit) -> Bool {
+  is_steep(before, cell, limit) or any other in earlier { neighbors[other].has(cell) }
 }
 
 // No truck could bring earth to closed ground or take it away, so that's held as locked ground is.
 fn is_held(plot: Plot) -> Bool { plot.is_locked or plot.is_closed }
 
+// For each cell, `loose_toward` has the neighbors to which its slope has given way.
+type Slump { heights: List<F64>, loose_toward: List<List<Cell>>, limit: Limit }
+
 fn slumped(design: Design, limit: Limit) -> List<Height> {
-  pairs = movable_pairs(design, limit)
-  var heights = design.plots.map(plot => F64(plot.height))
+  var pairs = movable_pairs(design, limit)
+  var slump = Slump {
+    heights: design.plots.map(plot => F64(plot.height)),
+    loose_toward: List.filled(cell_count, List<Cell>()),
+    limit,
+  }
 
   // Ground that lies between held cells may never settle.
   for _ in 0..max_sweeps {
-    if sweep(pairs, edit heights) < settled_centimeters { break }
+    if slump.sweep(edit pairs) < settled_centimeters { break }
   }
 
-  heights.map(height => height.round().to_int_clamped(0, max_height))
+  slump.heights.map(height => height.round().to_int_clamped(0, max_height))
 }
 
 // Returns the greatest excess that it found.
-fn sweep(pairs: [Pair], edit heights: List<F64>) -> F64 {
+fn Slump.sweep(edit self, edit pairs: List<Pair>) -> F64 {
   var worst = 0.0
-  for pair in pairs {
-    difference = heights[pair.a] - heights[pair.b]
+  for edit pair in pairs {
+    difference = @heights[pair.a] - @heights[pair.b]
     if difference.abs() <= pair.drop { continue }
+    if not pair.has_given_way { pair.has_given_way = @try_to_loosen(pair.a, pair.b) }
+    if not pair.has_given_way { continue }
     excess = if difference > 0.0 { difference - pair.drop } else { difference + pair.drop }
-    heights[pair.a] -= excess * pair.a_share
-    heights[pair.b] += excess * pair.b_share
+    @heights[pair.a] -= excess * pair.a_share
+    @heights[pair.b] += excess * pair.b_share
     worst = max(worst, excess.abs())
   }
 
   worst
+}
+
+// A slope gives way only when it's over the limit, and a knight's move only when two slopes that
+// lead from one end of it to the other have.
+fn Slump.try_to_loosen(edit self, a: Cell, b: Cell) -> Bool {
+  if not are_neighbors(a, b) {
+    return @loose_toward[a].any(middle => @loose_toward[b].has(middle))
+  }
+
+  if (@heights[a] - @heights[b]).abs() <= F64(allowed_drop(a, b, @limit)) { return false }
+  @loose_toward[a].push(b)
+  @loose_toward[b].push(a)
+  true
 }
 
 fn movable_pairs(design: Design, limit: Limit) -> List<Pair> {
@@ -133,6 +170,33 @@ fn capped(take heights: List<Height>, is_movable: [Bool], limit: Limit) -> List<
       heights[other] = most
       waiting.push_back(other)
     }
+  }
+
+  heights
+}
+
+// A cell can be pushed both ways and end where it began, cutting off the changes beyond it. Those
+// are dropped, which spoils no slope, since all that ground was safe and none beside it has moved.
+fn joined_changes(before: [Height], after: [Height], limit: Limit) -> List<Height> {
+  require before.size == cell_count and after.size == cell_count
+  claim spreads_from_steep(before, result, limit)
+  claim every cell: Cell { result[cell] == before[cell] or result[cell] == after[cell] }
+
+  var heights: List<Height> = before, waiting = List<Cell>()
+  spec var moved = Listed { cells: [] }
+  for cell in 0..cell_count {
+    if is_steep(before, cell, limit) { waiting.push(cell) }
+  }
+
+  while waiting.pop() is some(cell) {
+    invariant are_changes(moved.cells, before, heights) and is_spreading(moved.cells, before, limit)
+    invariant every other in waiting { may_move(other, moved.cells, before, limit) }
+    invariant every i, height in heights { height == before[i] or height == after[i] }
+
+    if heights[cell] == after[cell] { continue }
+    heights[cell] = after[cell]
+    spec moved = Listed { cells: moved.cells + [cell] }
+    waiting.extend(neighbors[cell])
   }
 
   heights

@@ -1,6 +1,7 @@
 import ./balancing { balance }
 import ./fields { field_with, level_field, moved_cells }
 import ./sites { Site }
+import ./slopes { steep_cells }
 
 test "easing leaves nothing too steep on any site, at any limit" {
   var design = Site.all[each(0..3)].surveyed()
@@ -112,6 +113,19 @@ fn tight_design(tips: [(West, Row, Hold)], is_hollow: Bool, limit: Limit) -> Des
 
   for (x, y, hold) in tips { hold.put_on(edit design, cell_at(x, y)) }
   design
+}
+
+// The slump runs through the strip between the lock and the boundary, which then has to go back.
+test "a nick on one side of a tight mound doesn't move the other side" {
+  var design = tight_design([(5, 15, Hold.lock)], false, 4)
+  var nicked = design.heights()
+  nicked[cell_at(3, 14)] -= 28
+  design.reshape(nicked)
+  expect moved_cells(nicked, trimmed(design, slumped(design, 4), 4)).any(cell => row_of(cell) > 15)
+
+  ease(edit design, 4)
+  expect not steep_cells(design.heights(), 4).has(true)
+  expect moved_cells(nicked, design.heights()).all(cell => row_of(cell) < 15)
 }
 
 test "wherever locked and closed ground leaves room for safe slopes, easing finds them" (
