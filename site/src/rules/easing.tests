@@ -97,6 +97,14 @@ test "slopes that stay within the limit make no difference, however near they ar
   expect moved_cells(expected, knolled.heights()) == []
 }
 
+test "trimming moves no safe ground on account of a tower that has no room" {
+  var design = field_with([(1, 15, each(-1500, 800, 2000))])
+  each(Hold.lock, Hold.closure).put_on(edit design, cell_at(1, 15))
+  for cell in moved_cells(design.heights(), trimmed(design, design.heights(), 4)) {
+    expect is_steep(design.heights(), cell, 4)
+  }
+}
+
 // A level field with mounds or hollows whose sides are just at the limit, and whose tips are held.
 fn tight_design(tips: [(West, Row, Hold)], is_hollow: Bool, limit: Limit) -> Design {
   (straight, diagonal) = (1000 / limit, 1400 / limit)
