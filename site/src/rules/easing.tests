@@ -97,12 +97,28 @@ test "slopes that stay within the limit make no difference, however near they ar
   expect moved_cells(expected, knolled.heights()) == []
 }
 
+// Each cell that moves would have been too steep if it had stayed.
+fn expect_no_needless_trimming(design: Design, limit: Limit) {
+  before = design.heights()
+  after = trimmed(design, before, limit)
+  for cell in moved_cells(before, after) {
+    expect neighbors[cell].any(
+      other => (before[cell] - after[other]).abs() > allowed_drop(cell, other, limit)
+    )
+  }
+}
+
 test "trimming moves no safe ground on account of a tower that has no room" {
   var design = field_with([(1, 15, each(-1500, 800, 2000))])
   each(Hold.lock, Hold.closure).put_on(edit design, cell_at(1, 15))
-  for cell in moved_cells(design.heights(), trimmed(design, design.heights(), 4)) {
-    expect is_steep(design.heights(), cell, 4)
-  }
+  expect_no_needless_trimming(design, 4)
+}
+
+test "nor on account of any other held ground" (towers: [(West, Row, Rise, Hold)], limit: Limit) {
+  set_time_limit(120s)
+  var design = field_with(towers.map(((x, y, rise, _)) => (x, y, rise)))
+  for (x, y, _, hold) in towers { hold.put_on(edit design, cell_at(x, y)) }
+  expect_no_needless_trimming(design, limit)
 }
 
 // A level field with mounds or hollows whose sides are just at the limit, and whose tips are held.
