@@ -130,11 +130,11 @@ fn movable_pairs(design: Design, limit: Limit) -> List<Pair> {
 // job at each cell for which they leave a safe height. It changes nothing if no slope is too steep.
 fn trimmed(design: Design, heights: [Height], limit: Limit) -> List<Height> {
   is_free = design.plots.map(plot => not is_held(plot))
+  (lowest, highest) = safe_bounds(design, is_free, limit)
+  has_room = List.filled_by(cell_count, cell => is_free[cell] and lowest[cell] <= highest[cell])
 
-  // The lowest that a cell may be is the highest that it may be when the site is upside down.
-  ceilings = highest_safe(design.heights(), is_free, limit)
-  floors = upside_down(highest_safe(upside_down(design.heights()), is_free, limit))
-  has_room = List.filled_by(cell_count, cell => is_free[cell] and floors[cell] <= ceilings[cell])
+  // A cell that has no room stays as it slumped, so it mustn't pass a bound on to the ground beyond.
+  (floors, ceilings) = safe_bounds(design, has_room, limit)
 
   // At the greatest height, a cell that has no room holds none of the others down.
   bounded: List<Height> = List.filled_by(cell_count, cell => {
@@ -150,13 +150,13 @@ fn trimmed(design: Design, heights: [Height], limit: Limit) -> List<Height> {
 
 fn upside_down(heights: [Height]) -> List<Height> { heights.map(height => max_height - height) }
 
-// How high each free cell could be, given the heights of those that aren't free.
-fn highest_safe(heights: [Height], is_free: [Bool], limit: Limit) -> List<Height> {
-  capped(
-    List.filled_by(cell_count, cell => if is_free[cell] { max_height } else { heights[cell] }),
-    is_free,
-    limit,
-  )
+// How low and how high each movable cell could be, given the heights of the held cells.
+fn safe_bounds(design: Design, is_movable: [Bool], limit: Limit) -> (List<Height>, List<Height>) {
+  lows: List<Height> = design.plots.map(plot => if is_held(plot) { plot.height } else { 0 })
+  highs: List<Height> = design.plots.map(plot => if is_held(plot) { plot.height } else { max_height })
+
+  // The lowest that a cell may be is the highest that it may be when the site is upside down.
+  (upside_down(capped(upside_down(lows), is_movable, limit)), capped(highs, is_movable, limit))
 }
 
 // Lowers each movable cell just until it isn't too far above any of its neighbors.
