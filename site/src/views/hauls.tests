@@ -1,5 +1,5 @@
-import test_tabs { BrowserTab, css, wait }
-import ../planner { open_design, paint, point, small_job, text_of }
+import test_tabs { BrowserTab, css, open_tab, wait }
+import ../planner { open_design, paint, point, saved_scheme, small_job, text_of }
 import ../rules/earthworks { Earthworks }
 import ../rules/fields as designs { best_plan, eased_and_fenced }
 import ../rules/grid { cell_at }
@@ -80,6 +80,40 @@ test "the table and the CSV have every line of a whole site's plan" {
 
   tab.click("Download CSV")
   expect tab.downloads()[0].text() == as_csv(plan)
+}
+
+fn expect_longest_first(tab: BrowserTab, site: Site) {
+  wait(1s)
+  scheme = saved_scheme(tab, site)
+  plan = best_plan(Earthworks(scheme.design_on(site), scheme.compaction))
+  longest_first = lines_of(plan).filter_map(line => line.distance).sorted().reversed()
+  shown = tab.texts(css("tbody tr:has(td *) td:last-child"))
+  expect shown[..5] == longest_first[..5].map(meters => "{meters} m")
+
+  // The CSV keeps its own order.
+  tab.click("Download CSV")
+  expect tab.downloads().last()?.text() == as_csv(plan)
+}
+
+test "the longest haul stays first through a stroke, Undo, a slider and a change of site" {
+  set_time_limit(120s)
+  tab = open_tab("/")
+  tab.click("Ease slopes")
+  tab.click("Balance earth")
+  wait(1s)
+  for _ in 0..2 { tab.click("Distance") }
+  expect_longest_first(tab, :blackrigg)
+
+  tab.type("Width", "0")
+  paint(tab, "Raise", [(40, 26)])
+  expect_longest_first(tab, :blackrigg)
+  tab.click("Undo")
+  expect_longest_first(tab, :blackrigg)
+  tab.type("Lost in compaction", "20")
+  expect_longest_first(tab, :blackrigg)
+  tab.type("Site", "Cwm Du")
+  tab.click("Ease slopes")
+  expect_longest_first(tab, :cwm_du)
 }
 
 // The table only draws the rows that are in view, so this scrolls through it.
