@@ -22,6 +22,24 @@ pub fn paint(tab: BrowserTab, tool: Str, cells: [(Int, Int)]) {
   tab.pointer_up()
 }
 
+pub type Change = stroke | undo | redo | limit | compaction | ease | balance | start_again
+
+pub fn make_change(tab: BrowserTab, kind: Change) {
+  match kind {
+    :stroke => paint(tab, "Lower", [(15, 13)])
+    :undo => tab.click("Undo")
+    :redo => tab.click("Redo")
+    :limit => tab.type("Steepest allowed", "2")
+    :compaction => tab.type("Lost in compaction", "22")
+    :ease => tab.click("Ease slopes")
+    :balance => tab.click("Balance earth")
+    :start_again => {
+      tab.click("Start again")
+      tab.click("Clear my work")
+    }
+  }
+}
+
 pub fn text_of(tab: BrowserTab, selector: Str) -> Text { tab.texts(css(selector)).join(" | ") }
 
 pub fn change_at(tab: BrowserTab, column: Int, row: Int) -> Text {

@@ -1,6 +1,6 @@
 import json
 import test_tabs { BrowserTab, css, open_tab, wait }
-import ../planner { change_at, marked, paint, point, saved_scheme, small_job, text_of }
+import ../planner { Change, change_at, make_change, marked, paint, point, saved_scheme, small_job, text_of }
 import ../rules/grid { cell_at }
 
 with test_tabs
@@ -83,24 +83,6 @@ test "a tab that hasn't heard of another's lock can't dig that cell" {
   paint(tab, "Lower", [(15, 13)])
   tab.reload()
   expect change_at(tab, 15, 13) == "Unchanged" and marked(tab, "locked").has(cell_at(15, 13))
-}
-
-type Change = stroke | undo | redo | limit | compaction | ease | balance | start_again
-
-fn make_change(tab: BrowserTab, kind: Change) {
-  match kind {
-    :stroke => paint(tab, "Lower", [(15, 13)])
-    :undo => tab.click("Undo")
-    :redo => tab.click("Redo")
-    :limit => tab.type("Steepest allowed", "2")
-    :compaction => tab.type("Lost in compaction", "22")
-    :ease => tab.click("Ease slopes")
-    :balance => tab.click("Balance earth")
-    :start_again => {
-      tab.click("Start again")
-      tab.click("Clear my work")
-    }
-  }
 }
 
 fn expect_no_work_lost(site: Site) {

@@ -1,5 +1,7 @@
 import test_tabs { BrowserTab, css, open_tab, wait }
-import ../planner { open_design, paint, point, saved_scheme, small_job, text_of }
+import ../planner {
+  Change, make_change, open_design, paint, point, saved_scheme, small_job, text_of,
+}
 import ../rules/earthworks { Earthworks }
 import ../rules/fields as designs { best_plan, eased_and_fenced }
 import ../rules/grid { cell_at }
@@ -114,6 +116,45 @@ test "the longest haul stays first through a stroke, Undo, a slider and a change
   tab.type("Site", "Cwm Du")
   tab.click("Ease slopes")
   expect_longest_first(tab, :cwm_du)
+}
+
+// The header that the table is sorted by, and which way.
+fn order_shown(tab: BrowserTab) -> List<Text> {
+  wait(10s)
+  ["ascending", "descending"].flat_map(way => {
+    tab.texts(css("th[aria-sort={way}]")).map(label => "{label} {way}")
+  })
+}
+
+test "the chosen order outlasts every kind of change, until another is chosen or the page reloads" {
+  set_time_limit(300s)
+  (label, clicks, way) =
+    each(("Squares", 2, "descending"), ("Volume", 1, "ascending"), ("Distance", 2, "descending"))
+  tab = small_job()
+  for _ in 0..clicks { tab.click(label) }
+  chosen: List<Text> = ["{label} {way}"]
+  for change in Change.all {
+    make_change(tab, change)
+
+    // Starting again leaves no table, until there's something to list.
+    if change == :start_again { make_change(tab, :stroke) }
+    expect order_shown(tab) == chosen
+  }
+
+  tab.type("Site", "Cwm Du")
+  make_change(tab, :stroke)
+  expect order_shown(tab) == chosen
+
+  other = open_tab("/")
+  make_change(other, :stroke)
+  expect order_shown(other) == [] and order_shown(tab) == chosen
+
+  tab.click(if label == "Volume" { "Distance" } else { "Volume" })
+  second_choice = order_shown(tab)
+  make_change(tab, :stroke)
+  expect second_choice.size == 1 and second_choice != chosen and order_shown(tab) == second_choice
+  tab.reload()
+  expect order_shown(tab) == []
 }
 
 // The table only draws the rows that are in view, so this scrolls through it.
