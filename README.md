@@ -13,14 +13,14 @@ It's written in Stet, whose pages are experimental, and has only been tried in C
 
 - **Should Start again spare locked ground?** It asks first, then takes the planner's locks off and puts that ground back as surveyed. Redo repeats that without asking.
 - **Should saves outlast a crash?** A browser that's killed can lose about a minute of them. Stet's `:unsent` area wouldn't, but saved work would have to be moved there.
-- **Should Undo outlast a change of site, and the table's order a change of design?** Neither does.
+- **Should Undo outlast a change of site?** It doesn't.
 
 ## Using it
 
 1. Choose one of three made-up sites. Drag over it to raise, lower, smooth or level the ground until nothing is red, or press **Ease slopes**.
 2. **Lock** ground to keep its height, and **Close** ground to keep trucks off it.
 3. Dig as much as you fill, allowing for compaction. **Balance earth** makes up the difference.
-4. Pick a haul from the list to trace it on the map, or download the list as CSV.
+4. Pick a haul from the list to trace it on the map, or download the list as CSV. The table keeps the column and direction that you sort it by, through every change of design, slider or site, until you choose another or reload. The CSV keeps its own order.
 5. Open the **3D model** to turn the site, paint on it, or play the change from survey to design.
 
 Your work on each site is saved in the browser, and its tabs share it. A tab that missed another's change to a site gives up its own, and says so. If the save can't be read, the page says that too, and the next change moves it to the key `regrading.unread`. Help lists the keys.
@@ -55,7 +55,7 @@ The brief left these open.
 ## What's only tested
 
 - The solver passes its check and agrees with the one in Stet's graph library, on generated designs up to whole sites with long fences and cut-off areas. That one isn't used by the page, since it doesn't give its prices.
-- The table, the CSV and the arrows show all of a whole site's plan, and no arrow is drawn over closed ground.
+- The table, the CSV and the arrows show all of a whole site's plan, and no arrow is drawn over closed ground. The table keeps its order through each kind of change.
 - Locks hold through mixed sessions of strokes, Escape, Undo, Redo, changes of site and reloads, in which the page shows and saves what a plain model has (`session.tests`). Each kind of change survives a reload, and two tabs share their work. No change writes over a save that its tab missed, though the browser can't keep apart two that are milliseconds from each other.
 - While there's no plan, as during a stroke, the ledger has the surplus and shortage that the plan will.
 - Which cells are too steep, and what each brush does.

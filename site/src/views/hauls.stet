@@ -22,6 +22,9 @@ const columns = [
   data_table.column("distance", "Distance", width: 92),
 ]
 
+// The table is taken down while there's no plan, so the order that was chosen is kept out here.
+var query = data_table.Query {}
+
 pub view Hauls() {
   <section id="hauls">
     <header>
@@ -43,7 +46,14 @@ pub view Hauls() {
 view Schedule(plan: Plan) {
   live rows =
     lines_of(plan).map(it => Row { name: it.name(), volume: it.volume, distance: it.distance })
-  live table = data_table.table(@rows, row => row.name, columns, is_paged: false)
+  live table = data_table.table(
+    @rows,
+    row => row.name,
+    columns,
+    @query,
+    is_paged: false,
+    on.query: @query = value,
+  )
 
   if @rows.is_empty() {
     <p class="muted">"There's nothing to haul yet. Here is the job."</p>
