@@ -9,12 +9,6 @@ It's written in Stet, whose pages are experimental, and has only been tried in C
     stet prove          # proves the claims
     stet release        # writes the site to site/dist
 
-## Open questions
-
-- **Should Start again spare locked ground?** It asks first, then takes the planner's locks off and puts that ground back as surveyed. Redo repeats that without asking.
-- **Should saves outlast a crash?** A browser that's killed can lose about a minute of them. Stet's `:unsent` area wouldn't, but saved work would have to be moved there.
-- **Should Undo outlast a change of site?** It doesn't.
-
 ## Using it
 
 1. Choose one of three made-up sites. Drag over it to raise, lower, smooth or level the ground until nothing is red, or press **Ease slopes**.
@@ -25,6 +19,13 @@ It's written in Stet, whose pages are experimental, and has only been tried in C
 
 Your work on each site is saved in the browser, and its tabs share it. A tab that missed another's change to a site gives up its own, and says so. If the save can't be read, the page says that too, and the next change moves it to the key `regrading.unread`. Help lists the keys.
 
+**Start again** asks first. Then it takes your locks and closures off and restores the survey, even on ground that you'd locked. Redo repeats that without asking.
+
+## Limits
+
+- Undo doesn't outlast a change of site.
+- A browser that's killed may lose the last minute's work.
+
 ## How it measures
 
 The brief left these open.
@@ -34,7 +35,7 @@ The brief left these open.
 - In Ease slopes, ground gives way only where a slope is over the limit, or goes over it as the ground beside it slumps. A slope that gives way ends a little under the limit where there's room, which leaves some for balancing.
 - Trucks step from a cell to any of those neighbors, and can't cut the corner of a closed one. Their distances are on the flat, and take no account of climbing.
 - The boundary, woods, water, tracks and buildings are always locked. Woods, water and buildings are always closed too. Ground that's only locked can be driven over.
-- Your own lock holds a cell at the height that it has then. Undo and Redo bring back a whole design, with the locks that it had, and Start again takes your locks off.
+- Your own lock holds a cell at the height that it has then. Undo and Redo bring back a whole design, with the locks that it had.
 - The brushes can reshape ground that's only closed, but no truck can reach it, so its cut is surplus and its fill a shortage. Ease slopes leaves it at the height that it has. Balance earth may move it back toward the survey, but never away.
 - Hauls, surplus and shortage are volumes after compaction. They're exact to 0.01 m³ in the CSV, and rounded on the page.
 - Hauls are found from cell to cell, and listed by 40 m map squares, with the distance averaged by volume. Each line's arrow follows its busiest route, and tracing it shows them all.
