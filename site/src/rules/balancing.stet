@@ -54,11 +54,12 @@ fn Draft.balance_area(edit self, area: [Cell]) {
   var spare = area.sum(cell => @spare_from(@plots[cell]))
   loop {
     invariant spares_closed(old @plots, @plots)
-    invariant if area.size == 1 { spare == @spare_from(@plots[area[0]]) }
 
     spare_before = spare
     for cell in movable {
       invariant spares_closed(old @plots, @plots)
+
+      // A closed cell is an area by itself, so what balances it takes it toward the survey.
       invariant if area.size == 1 { spare == @spare_from(@plots[area[0]]) }
 
       @nudge(cell, edit spare)

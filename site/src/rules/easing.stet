@@ -40,6 +40,7 @@ spec fn spreads_from_steep(before: [Height], after: [Height], limit: Limit) -> B
   }
 }
 
+// A proof's list has no limit on its size, so `any` only reaches it inside spec data.
 spec data Listed { cells: List<Cell> }
 
 spec fn are_changes(moved: [Cell], before: [Height], after: [Height]) -> Bool {
@@ -133,7 +134,8 @@ fn trimmed(design: Design, heights: [Height], limit: Limit) -> List<Height> {
   (lowest, highest) = safe_bounds(design, is_free, limit)
   has_room = List.filled_by(cell_count, cell => is_free[cell] and lowest[cell] <= highest[cell])
 
-  // A cell that has no room stays as it slumped, so it mustn't pass a bound on to the ground beyond.
+  // A cell that has no room stays as it slumped, so it mustn't pass a bound on to the ground
+  // beyond.
   (floors, ceilings) = safe_bounds(design, has_room, limit)
 
   // At the greatest height, a cell that has no room holds none of the others down.
@@ -153,7 +155,8 @@ fn upside_down(heights: [Height]) -> List<Height> { heights.map(height => max_he
 // How low and how high each movable cell could be, given the heights of the held cells.
 fn safe_bounds(design: Design, is_movable: [Bool], limit: Limit) -> (List<Height>, List<Height>) {
   lows: List<Height> = design.plots.map(plot => if is_held(plot) { plot.height } else { 0 })
-  highs: List<Height> = design.plots.map(plot => if is_held(plot) { plot.height } else { max_height })
+  highs: List<Height> =
+    design.plots.map(plot => if is_held(plot) { plot.height } else { max_height })
 
   // The lowest that a cell may be is the highest that it may be when the site is upside down.
   (upside_down(capped(upside_down(lows), is_movable, limit)), capped(highs, is_movable, limit))

@@ -68,8 +68,6 @@ fn area_around(closed: [Bool], start: Cell, edit is_seen: List<Bool>) -> List<Ce
 
     area.push(cell)
     for other in neighbors[cell] {
-      invariant is_open_or_alone(closed, area + waiting)
-
       if is_seen[other] or not can_step(closed, cell, other) { continue }
       is_seen[other] = true
       waiting.push(other)

@@ -1,6 +1,8 @@
 import json
 import test_tabs { BrowserTab, css, open_tab, wait }
-import ../planner { Change, change_at, make_change, marked, paint, point, saved_scheme, small_job, text_of }
+import ../planner {
+  Change, change_at, make_change, marked, paint, point, saved_scheme, small_job, text_of,
+}
 import ../rules/grid { cell_at }
 
 with test_tabs
