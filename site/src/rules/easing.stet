@@ -61,7 +61,13 @@ spec fn may_move(cell: Cell, earlier: [Cell], before: [Height], limit: Limit) ->
 fn is_held(plot: Plot) -> Bool { plot.is_locked or plot.is_closed }
 
 // For each cell, `loose_toward` has the neighbors to which its slope has given way.
-type Slump { heights: List<F64>, loose_toward: List<List<Cell>>, limit: Limit }
+// `has_spread` says whether any slope first gave way in this sweep.
+type Slump {
+  heights: List<F64>,
+  loose_toward: List<List<Cell>>,
+  limit: Limit,
+  has_spread: Bool = false,
+}
 
 fn slumped(design: Design, limit: Limit) -> List<Height> {
   var pairs = movable_pairs(design, limit)
@@ -82,6 +88,7 @@ fn slumped(design: Design, limit: Limit) -> List<Height> {
 // Returns the greatest excess that it found.
 fn Slump.sweep(edit self, edit pairs: List<Pair>) -> F64 {
   var worst = 0.0
+  @has_spread = false
   for edit pair in pairs {
     difference = @heights[pair.a] - @heights[pair.b]
     if difference.abs() <= pair.drop { continue }
@@ -100,12 +107,14 @@ fn Slump.sweep(edit self, edit pairs: List<Pair>) -> F64 {
 // lead from one end of it to the other have.
 fn Slump.try_to_loosen(edit self, a: Cell, b: Cell) -> Bool {
   if not are_neighbors(a, b) {
-    return @loose_toward[a].any(middle => @loose_toward[b].has(middle))
+    // These only round the heap, so the search is skipped once the slump has stopped spreading.
+    return @has_spread and @loose_toward[a].any(middle => @loose_toward[b].has(middle))
   }
 
   if (@heights[a] - @heights[b]).abs() <= F64(allowed_drop(a, b, @limit)) { return false }
   @loose_toward[a].push(b)
   @loose_toward[b].push(a)
+  @has_spread = true
   true
 }
 
@@ -134,8 +143,7 @@ fn trimmed(design: Design, heights: [Height], limit: Limit) -> List<Height> {
   (lowest, highest) = safe_bounds(design, is_free, limit)
   has_room = List.filled_by(cell_count, cell => is_free[cell] and lowest[cell] <= highest[cell])
 
-  // A cell that has no room stays as it slumped, so it mustn't pass a bound on to the ground
-  // beyond.
+  // A cell that has no room stays as it slumped, so it mustn't pass a bound on to other ground.
   (floors, ceilings) = safe_bounds(design, has_room, limit)
 
   // At the greatest height, a cell that has no room holds none of the others down.
