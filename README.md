@@ -11,18 +11,37 @@ It's written in Stet, whose pages are experimental, and has only been tried in C
 
 ## Using it
 
-1. Choose one of three made-up sites. Drag over it to raise, lower, smooth or level the ground until nothing is red, or press **Ease slopes**.
+1. Choose one of three made-up sites, or press **Open survey** to bring in your own. Drag over it to raise, lower, smooth or level the ground until nothing is red, or press **Ease slopes**.
 2. **Lock** ground to keep its height, and **Close** ground to keep trucks off it.
 3. Dig as much as you fill, allowing for compaction. **Balance earth** makes up the difference.
 4. Pick a haul from the list to trace it on the map, or download the list as CSV. The table keeps the column and direction that you sort it by, through every change of design, slider or site, until you choose another or reload. The CSV keeps its own order.
 5. Open the **3D model** to turn the site, paint on it, or play the change from survey to design.
+6. **Download design** writes the finished levels as an ASCII grid, to lie exactly over the survey.
 
-Your work on each site is saved in the browser, and its tabs share it. A tab that missed another's change to a site gives up its own, and says so. If the save can't be read, the page says that too, and the next change moves it to the key `regrading.unread`. Help lists the keys.
+Your work on each site is saved in the browser, and its tabs share it. A tab that missed another's change to a site gives up its own, and says so. Help lists the keys.
+
+A damaged save costs only the site that's damaged, and the page says which. A made-up site goes back to its survey, and the next change moves the damaged text to the key `regrading.unread`. A site of your own is left out of the list, and stays in the browser, with its name taken, until you discard it.
 
 **Start again** asks first. Then it takes your locks and closures off and restores the survey, even on ground that you'd locked. Redo repeats that without asking.
 
+## Your own sites
+
+A survey is an ASCII grid (.asc). Its header gives `ncols`, `nrows`, `xllcorner` and `yllcorner` (or `xllcenter` and `yllcenter`), `cellsize`, and `NODATA_value`, which is -9999 if it's left out. They come once each, in any order and any case. Then come the heights in meters, row by row from the north.
+
+- The cellsize is 1, 2, 5 or 10, and the grid covers at most 480 m west to east and 320 m north to south. Its north-west corner goes at the map's top left.
+- Each 10 m cell takes the mean of its values, to the nearest centimeter. Half a centimeter rounds away from sea level.
+- A cell is **off site** if any part of it has no data, or lies beyond the grid. It has no height and is drawn blank. No slope to it counts, no tool changes it, and trucks treat it as closed. Every cell that touches it, even at a corner, is boundary. A Level stroke that begins off site takes the height of the first ground that it reaches.
+- Heights are shown as they truly are. A design may go 50 m above or below the midpoint of the survey's lowest and highest cells, which is rounded down to a centimeter.
+- A file is refused if it breaks these rules or the limits below, has too few or too many heights, has cells more than 100 m apart in height, or has no cell inside its boundary, or if the browser has no room for it. The page says why, and nothing changes.
+- Each survey is a new site, named after its file, with " (2)" or the first free number if that name is taken. A file with no name but its ending gives "Survey". Your sites are listed by name, after the made-up ones.
+- **Remove site** asks first, and can't be undone. Every tab that was showing the site goes to Blackrigg Bing, and says why.
+
+A downloaded design is 48 by 32 at cellsize 10, with -9999 off site. A made-up site's south-west corner is at 0, 0. Opened as a survey, a design has the same heights at the same place.
+
 ## Limits
 
+- A survey's file is UTF-8 or ASCII text of at most 50 MB. Its numbers are read to 18 decimal places.
+- Its boundary is between -9,800 m and 100,000 m high, so that no design can reach -9999 m, which means no data. No one value is over 1,000,000 m from sea level, and its north-west corner's coordinates are within 10¹² m of 0.
 - Undo doesn't outlast a change of site.
 - A browser that's killed may lose the last minute's work.
 
@@ -30,7 +49,7 @@ Your work on each site is saved in the browser, and its tabs share it. A tab tha
 
 The brief left these open.
 
-- A site is 48 by 32 cells of 10 m. Heights are whole centimeters, from 0 to 100 m.
+- A site is 48 by 32 cells of 10 m. Heights are whole centimeters, from 0 to 100 m on a made-up site.
 - A cell is too steep if the slope to any of its eight neighbors is over the limit. A diagonal counts as 14 m.
 - In Ease slopes, ground gives way only where a slope is over the limit, or goes over it as the ground beside it slumps. A slope that gives way ends a little under the limit where there's room, which leaves some for balancing.
 - Trucks step from a cell to any of those neighbors, and can't cut the corner of a closed one. Their distances are on the flat, and take no account of climbing.
