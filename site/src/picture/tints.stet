@@ -20,6 +20,7 @@ const deepest = 1000.0
 
 table ground_color(cover: Cover) -> Color {
   :pasture or :track or :building => vec3(186.0, 198.0, 142.0)
+  :ground or :off_site            => vec3(190.0, 184.0, 152.0)
   :spoil                          => vec3(134.0, 128.0, 128.0)
   :wood                           => vec3(118.0, 152.0, 102.0)
   :water                          => vec3(140.0, 180.0, 176.0)

@@ -44,7 +44,7 @@ fn marked(cover: Cover, rise: Int, marks: [Bool]) -> (Plot, Color) {
 }
 
 test "each mark shows on the model, on any ground and beside any other marks" {
-  (cover, rise) = (Cover.all[each(0..6)], each(0, 300))
+  (cover, rise) = (Cover.all[each(0..7)], each(0, 300))
   var marks: List<Bool> = [each(false, true), each(false, true), each(false, true)]
   mark = each(0..3)
   marks[mark] = false

@@ -14,7 +14,7 @@ test "every site can be eased and then balanced to a cubic meter, with no slope 
   plan = best_plan(Earthworks(design, compaction))
   expect plan.placed() > 10_000_00
   expect plan.surplus.sum() + plan.shortage.sum() < 1_00
-  expect not steep_cells(design.heights(), 4).has(true)
+  expect not steep_cells(design.plots, 4).has(true)
 }
 
 test "the change is shared among the reshaped cells, and no others" {

@@ -1,6 +1,6 @@
 // A design is a new surface over a surveyed site. Only this file can write its plots, so a brush or
 // a saved file can do no more than propose heights to `reshape`.
-import ./grid { Cell, cell_count, is_boundary }
+import ./grid { Cell, cell_count, is_boundary, neighbors }
 
 pub const max_height = 10_000
 
@@ -15,12 +15,23 @@ pub table Cover | label: Str | is_preserved: Bool | is_barrier: Bool {
   wood          | "Woodland" | true               | true
   water         | "Water"    | true               | true
   building      | "Building" | true               | true
+  ground        | "Ground"   | false              | false
+  off_site      | "Off site" | true               | true
 }
 
 pub data Sample { cover: Cover, height: Height }
 
-// All that's known about one cell.
-pub data Plot { cover: Cover, surveyed: Height, height: Height, is_locked: Bool, is_closed: Bool }
+// All that's known about one cell. If it's off site, its heights mean nothing.
+pub data Plot {
+  cover: Cover,
+  touches_off_site: Bool,
+  surveyed: Height,
+  height: Height,
+  is_locked: Bool,
+  is_closed: Bool,
+}
+
+pub fn Plot.is_on_site(self) -> Bool { @cover != :off_site }
 
 // Centimeters of fill, or of cut if it's negative.
 pub fn Plot.rise(self) -> Int { @height - @surveyed }
@@ -30,15 +41,21 @@ pub spec fn Plot.is_reshaped_from(self, was: Plot) -> Bool {
   self == Plot { ..was, height: @height }
 }
 
-pub fn is_protected(cell: Cell, cover: Cover) -> Bool { is_boundary(cell) or cover.is_preserved }
+// The boundary is the map's edge, and all the ground that touches a cell that's off site.
+pub fn is_protected(cell: Cell, plot: Plot) -> Bool {
+  is_boundary(cell) or plot.touches_off_site or plot.cover.is_preserved
+}
 
 pub type Design { pub readonly plots: List<Plot> } where plots.size == cell_count
   // The boundary and preserved ground stay exactly as they were surveyed.
   claim every cell, plot in @plots {
-    if is_protected(cell, plot.cover) { plot.is_locked and plot.height == plot.surveyed }
+    if is_protected(cell, plot) { plot.is_locked and plot.height == plot.surveyed }
   }
   claim every plot in @plots {
     if plot.cover.is_barrier { plot.is_closed }
+  }
+  claim every cell, plot in @plots {
+    plot.touches_off_site == any other in neighbors[cell] { @plots[other].cover == :off_site }
   }
 
 pub fn Design.new(survey: [Sample]) -> Design {
@@ -47,19 +64,23 @@ pub fn Design.new(survey: [Sample]) -> Design {
     plot.cover == survey[cell].cover and plot.surveyed == survey[cell].height and plot.rise() == 0
   }
 
-  claim every cell, plot in result.plots { plot.is_locked == is_protected(cell, plot.cover) }
+  claim every cell, plot in result.plots { plot.is_locked == is_protected(cell, plot) }
 
-  Design { plots: List.filled_by(cell_count, cell => untouched(cell, survey[cell])) }
+  Design { plots: List.filled_by(cell_count, cell => untouched(survey, cell)) }
 }
 
-fn untouched(cell: Cell, sample: Sample) -> Plot {
-  Plot {
+fn untouched(survey: [Sample], cell: Cell) -> Plot {
+  sample = survey[cell]
+  plot = Plot {
     cover: sample.cover,
+    touches_off_site: neighbors[cell].any(other => survey[other].cover == :off_site),
     surveyed: sample.height,
     height: sample.height,
-    is_locked: is_protected(cell, sample.cover),
+    is_locked: false,
     is_closed: sample.cover.is_barrier,
   }
+
+  Plot { ..plot, is_locked: is_protected(cell, plot) }
 }
 
 pub fn Design.heights(self) -> List<Height> { @plots.map(plot => plot.height) }
@@ -79,10 +100,10 @@ pub fn Design.reshape(edit self, heights: [Height]) {
 // A lock holds a cell at the height that it has now. Protected ground can't be unlocked.
 pub fn Design.set_locked(edit self, cell: Cell, is_locked: Bool) {
   spec was = old @plots[cell]
-  claim @plots[cell] == Plot { ..was, is_locked: is_locked or is_protected(cell, was.cover) }
+  claim @plots[cell] == Plot { ..was, is_locked: is_locked or is_protected(cell, was) }
   claim every other, plot in old @plots { other == cell or @plots[other] == plot }
 
-  if not is_protected(cell, @plots[cell].cover) { @plots[cell].is_locked = is_locked }
+  if not is_protected(cell, @plots[cell]) { @plots[cell].is_locked = is_locked }
 }
 
 // A barrier can't be opened.

@@ -1,4 +1,4 @@
-import ./fields { field_with, level_field }
+import ./fields { field_with, field_without, level_field }
 import ./grid { cell_at }
 
 test "a lock holds a cell at its designed height, until it's taken off" {
@@ -27,4 +27,22 @@ test "woods, water and buildings stay locked and closed, and a track stays locke
   design.set_closed(cell_at(5, 5), false)
   expect design.plots[cell_at(5, 5)].is_locked
   expect design.plots[cell_at(5, 5)].is_closed == (cover != :track)
+}
+
+test "a cell that's off site can't be changed, and the eight around it are boundary" {
+  var design = field_without([cell_at(5, 5)])
+  for cell in 0..cell_count {
+    design.set_locked(cell, false)
+    design.set_closed(cell, false)
+  }
+
+  design.reshape(List.filled(cell_count, 100))
+  for row in 3..=7 {
+    for column in 3..=7 {
+      plot = design.plots[cell_at(column, row)]
+      is_held = 4 <= column <= 6 and 4 <= row <= 6
+      expect plot.is_locked == is_held and (plot.rise() == 0) == is_held
+      expect plot.is_closed == ((column, row) == (5, 5))
+    }
+  }
 }

@@ -35,6 +35,12 @@ pub fn Earthworks.new(design: Design, compaction: Compaction) -> Earthworks {
       and result.closed[cell] == plot.is_closed
   }
 
+  // Nothing is dug or placed off site, and no truck may go there.
+  claim every cell, plot in design.plots {
+    plot.is_on_site()
+      or (result.dug[cell] == 0 and result.needed[cell] == 0 and result.closed[cell])
+  }
+
   Earthworks {
     dug: design.plots.map(plot => yield_of(plot, compaction)),
     needed: design.plots.map(fill_of),

@@ -27,14 +27,14 @@ pub fn ease(edit design: Design, limit: Limit) {
   claim every cell, was in old design.plots { design.plots[cell].is_reshaped_from(was) }
 
   // Each cell that moves was too steep, or is joined to one that was by other cells that move.
-  claim spreads_from_steep((old design).heights(), design.heights(), limit)
+  claim spreads_from_steep((old design).plots, design.heights(), limit)
 
   eased = trimmed(design, slumped(design, limit), limit)
-  design.reshape(joined_changes(design.heights(), eased, limit))
+  design.reshape(joined_changes(design.plots, eased, limit))
 }
 
 // The cells that moved can be listed so that each was too steep, or touches an earlier one.
-spec fn spreads_from_steep(before: [Height], after: [Height], limit: Limit) -> Bool {
+spec fn spreads_from_steep(before: [Plot], after: [Height], limit: Limit) -> Bool {
   any moved: Listed {
     are_changes(moved.cells, before, after) and is_spreading(moved.cells, before, limit)
   }
@@ -43,17 +43,17 @@ spec fn spreads_from_steep(before: [Height], after: [Height], limit: Limit) -> B
 // A proof's list has no limit on its size, so `any` only reaches it inside spec data.
 spec data Listed { cells: List<Cell> }
 
-spec fn are_changes(moved: [Cell], before: [Height], after: [Height]) -> Bool {
+spec fn are_changes(moved: [Cell], before: [Plot], after: [Height]) -> Bool {
   before.size == cell_count
     and after.size == cell_count
-    and every cell: Cell { moved.has(cell) == (after[cell] != before[cell]) }
+    and every cell: Cell { moved.has(cell) == (after[cell] != before[cell].height) }
 }
 
-spec fn is_spreading(moved: [Cell], before: [Height], limit: Limit) -> Bool {
+spec fn is_spreading(moved: [Cell], before: [Plot], limit: Limit) -> Bool {
   every i, cell in moved { may_move(cell, moved[..i], before, limit) }
 }
 
-spec fn may_move(cell: Cell, earlier: [Cell], before: [Height], limit: Limit) -> Bool {
+spec fn may_move(cell: Cell, earlier: [Cell], before: [Plot], limit: Limit) -> Bool {
   is_steep(before, cell, limit) or any other in earlier { neighbors[other].has(cell) }
 }
 
@@ -188,12 +188,14 @@ fn capped(take heights: List<Height>, is_movable: [Bool], limit: Limit) -> List<
 
 // A cell can be pushed both ways and end where it began, cutting off the changes beyond it. Those
 // are dropped, which spoils no slope, since all that ground was safe and none beside it has moved.
-fn joined_changes(before: [Height], after: [Height], limit: Limit) -> List<Height> {
+fn joined_changes(before: [Plot], after: [Height], limit: Limit) -> List<Height> {
   require before.size == cell_count and after.size == cell_count
   claim spreads_from_steep(before, result, limit)
-  claim every cell: Cell { result[cell] == before[cell] or result[cell] == after[cell] }
+  claim every cell: Cell {
+    result[cell] == before[cell].height or result[cell] == after[cell]
+  }
 
-  var heights: List<Height> = before, waiting = List<Cell>()
+  var heights: List<Height> = before.map(plot => plot.height), waiting = List<Cell>()
   spec var moved = Listed { cells: [] }
   for cell in 0..cell_count {
     if is_steep(before, cell, limit) { waiting.push(cell) }
@@ -202,7 +204,7 @@ fn joined_changes(before: [Height], after: [Height], limit: Limit) -> List<Heigh
   while waiting.pop() is some(cell) {
     invariant are_changes(moved.cells, before, heights) and is_spreading(moved.cells, before, limit)
     invariant every other in waiting { may_move(other, moved.cells, before, limit) }
-    invariant every i, height in heights { height == before[i] or height == after[i] }
+    invariant every i, height in heights { height == before[i].height or height == after[i] }
 
     if heights[cell] == after[cell] { continue }
     heights[cell] = after[cell]

@@ -1,4 +1,6 @@
 import ./balancing { balance }
+import ./brush { Brush }
+import ./design { Sample }
 import ./fields { field_with, level_field, moved_cells }
 import ./sites { Site }
 import ./slopes { steep_cells }
@@ -7,7 +9,7 @@ test "easing leaves nothing too steep on any site, at any limit" {
   var design = Site.all[each(0..3)].surveyed()
   limit: Limit = each(2, 3, 4, 5)
   ease(edit design, limit)
-  expect steep_cells(design.heights(), limit).count(it => it) == 0
+  expect steep_cells(design.plots, limit).count(it => it) == 0
 }
 
 test "ground that's within the limit is left alone" {
@@ -22,22 +24,22 @@ test "a locked peak is banked up, and one beside the boundary stays steep" {
   design.set_locked(cell_at(column, 15), true)
   ease(edit design, 4)
   expect design.plots[cell_at(column, 15)].height == 4000
-  expect steep_cells(design.heights(), 4).has(true) == stays_steep
+  expect steep_cells(design.plots, 4).has(true) == stays_steep
 }
 
 test "easing a spike doesn't spoil a safe slope between locks, far away" {
   mound = [(1, 14), (2, 14), (3, 14), (1, 15), (3, 15), (1, 16), (2, 16), (3, 16)]
   var design = field_with(mound.map(((x, y)) => (x, y, 250)) + [(2, 15, 500), (30, 15, 400)])
   design.set_locked(cell_at(2, 15), true)
-  expect steep_cells(design.heights(), 4).count(it => it) == 9
+  expect steep_cells(design.plots, 4).count(it => it) == 9
   ease(edit design, 4)
-  expect steep_cells(design.heights(), 4).count(it => it) == 0
+  expect steep_cells(design.plots, 4).count(it => it) == 0
 }
 
 test "a slope that's just at the limit stays, while a spike elsewhere slumps" {
   var design = field_with([(9, 9, 250), (30, 15, 400)])
   ease(edit design, 4)
-  expect not steep_cells(design.heights(), 4).has(true)
+  expect not steep_cells(design.plots, 4).has(true)
   expect design.plots[cell_at(9, 9)].rise() == 250
   expect neighbors[cell_at(9, 9)].all(cell => design.plots[cell].rise() == 0)
 }
@@ -58,7 +60,7 @@ test "a bump on the face of a finished tip moves few cells" {
   design.reshape(bumped)
 
   ease(edit design, 4)
-  expect not steep_cells(design.heights(), 4).has(true)
+  expect not steep_cells(design.plots, 4).has(true)
   expect moved_cells(bumped, design.heights()).size <= 50
 }
 
@@ -148,7 +150,7 @@ test "a nick on one side of a tight mound doesn't move the other side" {
   expect moved_cells(nicked, trimmed(design, slumped(design, 4), 4)).any(cell => row_of(cell) > 15)
 
   ease(edit design, 4)
-  expect not steep_cells(design.heights(), 4).has(true)
+  expect not steep_cells(design.plots, 4).has(true)
   expect moved_cells(nicked, design.heights()).all(cell => row_of(cell) < 15)
 }
 
@@ -162,7 +164,7 @@ test "wherever locked and closed ground leaves room for safe slopes, easing find
 ) {
   set_time_limit(120s)
   var design = tight_design(tips, is_hollow, limit)
-  expect not steep_cells(design.heights(), limit).has(true)
+  expect not steep_cells(design.plots, limit).has(true)
   for (x, y, hold) in holds { hold.put_on(edit design, cell_at(x, y)) }
 
   // A held tower by the east boundary can never be made safe, which is no excuse elsewhere.
@@ -178,7 +180,32 @@ test "wherever locked and closed ground leaves room for safe slopes, easing find
   closed_before = design.plots.filter(plot => plot.is_closed)
   ease(edit design, limit)
   expect design.plots.filter(plot => plot.is_closed) == closed_before
-  for cell, is_steep in steep_cells(design.heights(), limit) {
+  for cell, is_steep in steep_cells(design.plots, limit) {
     expect not is_steep or (tower is not none and column_of(cell) > 40)
   }
+}
+
+// A heap that's cut by gaps, which are given a height that shouldn't matter.
+fn finished_around(gaps: [(West, Row)], gap_height: Height) -> List<Int> {
+  var design = Design(List.filled_by(cell_count, cell => {
+    (x, y) = (column_of(cell), row_of(cell))
+    if gaps.any(gap => gap.0 == x and gap.1 == y) {
+      return Sample { cover: :off_site, height: gap_height }
+    }
+
+    Sample {
+      cover: :ground,
+      height: 2000 + max(2400 - 400 * max((x - 9).abs(), (y - 15).abs()), 0),
+    }
+  }))
+
+  Brush { tool: :smooth, radius: 8, strength: 200 }.dab(edit design, cell_at(9, 15))
+  ease(edit design, 4)
+  balance(edit design, 10, 4)
+  design.plots.map(plot => plot.rise())
+}
+
+test "smoothing, easing and balancing take no height from off site" (gaps: [(West, Row)]) {
+  set_time_limit(120s)
+  expect finished_around(gaps, 0) == finished_around(gaps, max_height)
 }

@@ -13,6 +13,17 @@ pub fn level_field() -> Design {
   Design(List.filled(cell_count, Sample { cover: :pasture, height: 2000 }))
 }
 
+// Level ground at the same height, but for these cells, which are off site.
+pub fn field_without(gaps: [Cell]) -> Design {
+  Design(List.filled_by(cell_count, cell => {
+    if gaps.has(cell) {
+      Sample { cover: :off_site, height: 0 }
+    } else {
+      Sample { cover: :ground, height: 2000 }
+    }
+  }))
+}
+
 // Each change is a column, a row, and how many centimeters to raise that cell by.
 pub fn field_with(changes: [(Int, Int, Int)]) -> Design {
   var design = level_field()

@@ -49,8 +49,8 @@ pub fn Scheme.design_on(self, site: Site) -> Design {
   claim every cell, found in site.surveyed().plots {
     result.plots[cell] == Plot {
       ..found,
-      height: if is_protected(cell, found.cover) { found.surveyed } else { @heights[cell] },
-      is_locked: @locked[cell] or is_protected(cell, found.cover),
+      height: if is_protected(cell, found) { found.surveyed } else { @heights[cell] },
+      is_locked: @locked[cell] or is_protected(cell, found),
       is_closed: @closed[cell] or found.cover.is_barrier,
     }
   }

@@ -16,7 +16,7 @@ pub Site is Json
 type Point = Vec2<F64>
 
 pub fn Site.surveyed(self) -> Design {
-  claim every cell, plot in result.plots { plot.is_locked == is_protected(cell, plot.cover) }
+  claim every cell, plot in result.plots { plot.is_locked == is_protected(cell, plot) }
 
   Design(List.filled_by(cell_count, cell => {
     at = vec2(F64(column_of(cell)), F64(row_of(cell)))

@@ -3,8 +3,8 @@ import ./slopes { steep_cells }
 
 test "each site has slopes to mend, and all its steep ground is on or beside the workings" {
   design = Site.all[each(0..3)].surveyed()
-  expect steep_cells(design.heights(), 2).count(it => it) > 100
-  for cell, is_steep in steep_cells(design.heights(), 5) {
+  expect steep_cells(design.plots, 2).count(it => it) > 100
+  for cell, is_steep in steep_cells(design.plots, 5) {
     if is_steep {
       expect grid.neighbors[cell].any(other => design.plots[other].cover == :spoil)
     }

@@ -1,5 +1,5 @@
 // Which ground is too steep.
-import ./design { Height }
+import ./design { Height, Plot }
 import ./grid { Cell, cell_count, neighbors, step_meters }
 
 // The steepest slope allowed, as the n of "1 in n".
@@ -14,21 +14,26 @@ pub fn allowed_drop(a: Cell, b: Cell, limit: Limit) -> Int {
   step_meters(a, b) * 100 / limit
 }
 
-pub fn is_steep(heights: [Height], cell: Cell, limit: Limit) -> Bool {
+// No slope to a cell that's off site counts.
+fn drop_between(a: Plot, b: Plot) -> Int {
+  if a.is_on_site() and b.is_on_site() { (a.height - b.height).abs() } else { 0 }
+}
+
+pub fn is_steep(plots: [Plot], cell: Cell, limit: Limit) -> Bool {
   neighbors[cell].any(
-    other => (heights[cell] - heights[other]).abs() > allowed_drop(cell, other, limit)
+    other => drop_between(plots[cell], plots[other]) > allowed_drop(cell, other, limit)
   )
 }
 
-pub fn steep_cells(heights: [Height], limit: Limit) -> List<Bool> {
-  List.filled_by(cell_count, cell => is_steep(heights, cell, limit))
+pub fn steep_cells(plots: [Plot], limit: Limit) -> List<Bool> {
+  List.filled_by(cell_count, cell => is_steep(plots, cell, limit))
 }
 
 // The rise over the run, toward whichever neighbor makes it greatest.
-pub fn gradient(heights: [Height], cell: Cell) -> F64 {
+pub fn gradient(plots: [Plot], cell: Cell) -> F64 {
   var steepest = 0.0
   for other in neighbors[cell] {
-    drop = F64((heights[cell] - heights[other]).abs())
+    drop = F64(drop_between(plots[cell], plots[other]))
     steepest = max(steepest, drop / F64(step_meters(cell, other) * 100))
   }
 

@@ -30,7 +30,7 @@ var before_stroke: Design? = none
 pub live is_save_unreadable = @slot.is_unreadable
 pub live is_painting = @before_stroke is not none
 pub live heights = @design.heights()
-pub live steep = steep_cells(@heights, @limit)
+pub live steep = steep_cells(@design.plots, @limit)
 
 pub fn open_site(site: Site) {
   end_stroke()

@@ -6,7 +6,7 @@ import ../state/studio
 
 pub view Readout() {
   plot = studio.design.plots[painting.cursor]
-  slope = gradient(studio.heights, painting.cursor)
+  slope = gradient(studio.design.plots, painting.cursor)
 
   <p class="readout">
     <strong>"{square_of(painting.cursor).name()} · {plot.cover.label}"</strong>

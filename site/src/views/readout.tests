@@ -1,7 +1,7 @@
 import test_tabs
 import ../planner { open_design, point, text_of }
-import ../rules/design { Height }
-import ../rules/grid { cell_at, cell_count }
+import ../rules/fields { level_field }
+import ../rules/grid { cell_at }
 import ../rules/sites { Site }
 import ../rules/slopes { is_steep }
 
@@ -21,13 +21,12 @@ test "a slope that's just too steep doesn't read as the limit" with test_tabs {
 
 test "a slope reads as steeper than the limit just when it's too steep" {
   (cell, neighbor) = (cell_at(9, 9), each(cell_at(10, 9), cell_at(10, 10)))
-  var heights: List<Height> = List.filled(cell_count, 0)
+  var plots = level_field().plots
+  for edit plot in plots { plot.height = 0 }
   for drop in 14..=10_000 {
-    heights[neighbor] = drop
-    shown = slope_text(gradient(heights, cell)).strip_prefix("Slope 1 in ")?.to_float()
+    plots[neighbor].height = drop
+    shown = slope_text(gradient(plots, cell)).strip_prefix("Slope 1 in ")?.to_float()
       else panic("it's a slope")
-    for limit in 2..=5 {
-      expect (shown < F64(limit)) == is_steep(heights, cell, limit)
-    }
+    for limit in 2..=5 { expect (shown < F64(limit)) == is_steep(plots, cell, limit) }
   }
 }
