@@ -1,8 +1,11 @@
 // The ASCII grid (.asc) that mapping programs exchange.
 import unicode
+import ./design { Design }
 import ./exact { centimeter, meter }
-import ./grid { cell_at, cell_count, cell_meters, columns, rows }
-import ./survey { Coordinate, Corner, Survey, Unfit, highest_boundary, lowest_boundary }
+import ./grid { Cell, cell_at, cell_count, cell_meters, columns, rows }
+import ./survey {
+  Coordinate, Corner, Datum, Survey, Unfit, highest_boundary, lowest_boundary, true_height,
+}
 
 // What's wrong with a file, in a planner's words.
 pub data Refusal { reason: Text }
@@ -24,6 +27,30 @@ type Setting =
 
 // `spacing` is the cellsize, in meters.
 data Header { across: Int, down: Int, spacing: Int, corner: Corner, no_data: F64 }
+
+// The designed heights, on a grid that covers the whole map.
+pub fn write(design: Design, datum: Datum, corner: Corner) -> Text {
+  header: List<Text> = [
+    "ncols {columns}",
+    "nrows {rows}",
+    "xllcorner {exact.text(corner.west)}",
+    "yllcorner {exact.text(corner.north - meter * rows * cell_meters)}",
+    "cellsize {cell_meters}",
+    "NODATA_value {usual_no_data}",
+  ]
+
+  values = List.filled_by(cell_count, cell => {
+    true_height(design, datum, cell).map(exact.centimeters_text) else "{usual_no_data}"
+  })
+
+  lines = List.filled_by(rows, row => values[row * columns..(row + 1) * columns].join(" "))
+  (header + lines).join("\n") + "\n"
+}
+
+// No height that can be designed is written as the number that means no data.
+pub proof fn is_never_no_data(design: Design, datum: Datum, cell: Cell) {
+  claim true_height(design, datum, cell) != some(usual_no_data * 100)
+}
 
 pub fn read(text: Str) -> Survey fails Refusal {
   unix_text = text.replace("\r\n", "\n").replace("\r", "\n")

@@ -1,5 +1,5 @@
-import ./grid { Cell, column_of, row_of }
-import ./survey { true_height }
+import ./design { Height }
+import ./grid { column_of, row_of }
 import ./surveys { grid_file, polder, tip }
 
 fn levels_in(text: Str) -> List<Int?> {
@@ -133,4 +133,43 @@ test "no word in any place makes the reader panic" (place: u8, other: Text, numb
   var words: List<Text> = tip.words().list().map(it => "{it}")
   words[place % 30] = each(other, "{number}", "9.99e17", "-9.99e17", "1e-18", "cellsize")
   expect not reason_for(words.join(" ")).is_empty()
+}
+
+fn written(text: Str) -> Text {
+  opened = read(text)
+  write(opened.surveyed(), opened.datum, opened.corner)
+}
+
+test "a design covers the whole map, with its top left at the survey's" {
+  lines = written(polder()).lines().map(line => "{line}")
+  expect lines[..6].join("|")
+    == "ncols 48|nrows 32|xllcorner 1000.25|yllcorner 1710|cellsize 10|NODATA_value -9999"
+  expect lines[7] == "-2.00 -2.00 1.02 -2.00" + " -9999".repeat(44) and lines.size == 38
+}
+
+test "a corner keeps all its digits" {
+  moved = tip.replace("305000", "39512345.123456789012").replace("201000", "0.1")
+  expect written(moved).contains("xllcorner 39512345.123456789012\nyllcorner -279.9\n")
+}
+
+test "a design that's opened as a survey has the same heights at the same place" (
+  changes: [(Cell, Height)],
+  gaps: [Cell],
+  corner: Corner,
+) {
+  set_time_limit(120s)
+  level = each(lowest_boundary, -3, 412_50, highest_boundary)
+  first = Survey(
+    List.filled_by(cell_count, cell => if cell > 150 and gaps.has(cell) { none } else { level }),
+    corner,
+  )
+
+  var design = first.surveyed(), heights = design.heights()
+  for (cell, height) in changes { heights[cell] = height }
+  design.reshape(heights)
+
+  file = write(design, first.datum, corner)
+  expect levels_in(file)
+    == List.filled_by(cell_count, cell => true_height(design, first.datum, cell))
+  expect read(file).corner == corner and written(file) == file
 }

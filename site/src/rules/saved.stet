@@ -3,6 +3,7 @@ import json { Json }
 import ./design { Design, Height, Plot, is_protected }
 import ./earthworks { Compaction }
 import ./grid { cell_count }
+import ./places { Place }
 import ./sites { Site }
 import ./slopes { Limit }
 
@@ -45,7 +46,7 @@ pub fn Saved.replace(edit self, site: Site, base: Scheme, next: Scheme) -> Bool 
 }
 
 // The work is done again over the survey, so a save that's been tampered with can't break a rule.
-pub fn Scheme.design_on(self, site: Site) -> Design {
+pub fn Scheme.design_on(self, site: Place) -> Design {
   claim every cell, found in site.surveyed().plots {
     result.plots[cell] == Plot {
       ..found,
@@ -66,7 +67,7 @@ pub fn Scheme.design_on(self, site: Site) -> Design {
 }
 
 // Any design on a site comes back from its scheme with the same heights, locks and closures.
-pub proof fn comes_back(design: Design, site: Site, limit: Limit, compaction: Compaction) {
+pub proof fn comes_back(design: Design, site: Place, limit: Limit, compaction: Compaction) {
   require every cell, found in site.surveyed().plots {
     design.plots[cell].cover == found.cover and design.plots[cell].surveyed == found.surveyed
   }

@@ -3,7 +3,7 @@ test "a design comes back from its JSON with its locks and closures" {
   design.reshape(List.filled_by(cell_count, cell => cell))
   design.set_locked(500, true)
   design.set_closed(600, true)
-  expect json.decode<Scheme>(json.encode(Scheme(design))).design_on(:prosper) == design
+  expect json.decode<Scheme>(json.encode(Scheme(design))).design_on(:made_up(:prosper)) == design
 }
 
 test "a save can't move the boundary or open the river" {
@@ -11,5 +11,5 @@ test "a save can't move the boundary or open the river" {
   scheme.locked.fill(false)
   scheme.closed.fill(false)
   scheme.heights[0] = 0
-  expect scheme.design_on(:cwm_du) == Site.cwm_du.surveyed()
+  expect scheme.design_on(:made_up(:cwm_du)) == Site.cwm_du.surveyed()
 }

@@ -19,7 +19,7 @@ pub var site: Site = @slot.value.last_site
 // The site's scheme as this tab last read or saved it.
 var known: Scheme = @slot.value.scheme_for(@site)
 
-pub var design: Design = @known.design_on(@site)
+pub var design: Design = @known.design_on(:made_up(@site))
 pub var limit: Limit = @known.limit
 pub var compaction: Compaction = @known.compaction
 pub var history = History<Design>.new(max_steps: 100)
@@ -41,7 +41,8 @@ pub fn open_site(site: Site) {
 
 fn load() {
   @known = @slot.value.scheme_for(@site)
-  (@design, @limit, @compaction) = (@known.design_on(@site), @known.limit, @known.compaction)
+  (@design, @limit, @compaction) =
+    (@known.design_on(:made_up(@site)), @known.limit, @known.compaction)
   @before_stroke = none
   @history.clear()
 }

@@ -87,7 +87,7 @@ test "the table and the CSV have every line of a whole site's plan" {
 fn expect_longest_first(tab: BrowserTab, site: Site) {
   wait(1s)
   scheme = saved_scheme(tab, site)
-  plan = best_plan(Earthworks(scheme.design_on(site), scheme.compaction))
+  plan = best_plan(Earthworks(scheme.design_on(:made_up(site)), scheme.compaction))
   longest_first = lines_of(plan).filter_map(line => line.distance).sorted().reversed()
   shown = tab.texts(css("tbody tr:has(td *) td:last-child"))
   expect shown[..5] == longest_first[..5].map(meters => "{meters} m")

@@ -1,5 +1,8 @@
+import browser
 import icons { Icon }
 import widgets/dialog
+import ../rules/ascii_grid
+import ../rules/places { Place }
 import ../rules/sites { Site }
 import ../state/studio
 import ./help { Help }
@@ -21,6 +24,9 @@ pub view Masthead() {
         <Icon name={icons.redo_2}/>"Redo"
       </button>
       <button class="ghost" on.click={await ask_to_start_again()}>"Start again"</button>
+      <button class="ghost" on.click={download_design()}>
+        <Icon name={icons.download}/>"Download design"
+      </button>
       <button class="ghost" on.click={@shows_help = true}>"Help"</button>
     </div>
     if studio.is_save_unreadable {
@@ -43,4 +49,10 @@ fn ask_to_start_again() {
   ) {
     studio.start_again()
   }
+}
+
+fn download_design() {
+  site = Place.made_up(studio.site)
+  text = ascii_grid.write(studio.design, site.datum(), site.corner())
+  Files.download(File([text], "{site.file_name()}-design.asc"))
 }

@@ -106,7 +106,9 @@ test "a drag that leaves the model and comes back doesn't paint a line across it
 test "the brush does nothing while it's off the model, however long that is, from any side" {
   set_time_limit(120s)
   tab = raise_by_way_of_sky(each(0, 24, 180), each(0s, 1s))
-  rises = planner.saved_scheme(tab, :blackrigg).design_on(:blackrigg).plots.map(plot => plot.rise())
+  rises = planner.saved_scheme(tab, :blackrigg)
+    .design_on(:made_up(:blackrigg)).plots
+    .map(plot => plot.rise())
   expect rises[cell_at(2, 27)] == 100 and rises[cell_at(45, 17)] == 100 and rises.sum() == 200
 
   // It's still one stroke.

@@ -1,0 +1,17 @@
+import test_tabs { open_tab }
+import ../planner { paint }
+
+with test_tabs
+
+test "a made-up site's design downloads with its south-west corner at 0, 0" {
+  tab = open_tab("/")
+  tab.type("Site", "Cwm Du")
+  paint(tab, "Raise", [(15, 13)])
+  tab.click("Download design")
+  file = tab.downloads()[0]
+  expect file.name == "cwm_du-design.asc"
+  expect file.text().starts_with("ncols 48\nnrows 32\nxllcorner 0\nyllcorner 0\ncellsize 10\n")
+
+  meters = F64(Site.cwm_du.surveyed().plots[13 * 48 + 15].surveyed) / 100.0
+  expect file.text().lines()[6 + 13].split(' ').list()[15] == (meters + 1.0).to_fixed(2)
+}
