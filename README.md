@@ -40,7 +40,7 @@ A downloaded design is 48 by 32 at cellsize 10, with -9999 off site. A made-up s
 
 ## Limits
 
-- A survey's file is UTF-8 or ASCII text of at most 50 MB. Its numbers are read to 18 decimal places.
+- A survey's file is UTF-8 or ASCII text of at most 20 MB. Its numbers are read to 18 decimal places.
 - Its boundary is between -9,800 m and 100,000 m high, so that no design can reach -9999 m, which means no data. No one value is over 1,000,000 m from sea level, and its north-west corner's coordinates are within 10¹² m of 0.
 - Undo doesn't outlast a change of site.
 - A browser that's killed may lose the last minute's work.

@@ -26,9 +26,11 @@ body { background: var(--desk) }
   background: var(--card);
 
   h1 { margin: 0; font-size: 21px }
-  select { width: auto }
-  p { flex: 1 1 16rem; margin: 0 }
-  .unreadable { flex-basis: 100%; font-weight: 600 }
+  select { width: auto; max-width: 15rem }
+  p { flex: 1 1 14rem; margin: 0; line-height: 1.2 }
+  .actions { margin-inline-start: auto }
+  .notice { display: flex; flex-basis: 100%; align-items: center; gap: 12px; font-weight: 600 }
+  .notice span { overflow-wrap: anywhere }
 }
 
 .drawings { grid-area: drawings; min-width: 0; padding: 8px 16px }

@@ -77,6 +77,25 @@ pub fn marked(tab: BrowserTab, region: Str) -> List<Cell> {
   })
 }
 
+pub fn open_survey(tab: BrowserTab, name: Str, text: Str) {
+  tab.add_file(name, "text/plain", text.bytes)
+  tab.type(css("input[type=file]"), name)
+  wait(1s)
+}
+
+// Opens the page with a brush that's 10 m wide, and then opens this survey.
+pub fn own_site(name: Str, text: Str) -> BrowserTab {
+  tab = open_tab("/")
+  tab.type("Width", "0")
+  open_survey(tab, name, text)
+  tab
+}
+
+pub fn site_shown(tab: BrowserTab) -> Text {
+  option = css(`option[value="` + tab.value("Site") + `"]`)
+  tab.name_of(option)
+}
+
 pub fn saved_scheme(tab: BrowserTab, site: Site) -> Scheme {
   json.decode<Saved>(tab.stored(:local, "regrading") else `{}`).scheme_for(site)
 }

@@ -1,4 +1,5 @@
 // Any site that can be worked on: a made-up one, or one from the planner's own survey.
+import unicode
 import ./design { Design, is_protected }
 import ./exact { meter }
 import ./grid { cell_meters, rows }
@@ -16,6 +17,13 @@ pub fn Place.surveyed(self) -> Design {
   match self {
     :made_up(site) => site.surveyed()
     :own(_, survey) => survey.surveyed()
+  }
+}
+
+pub fn Place.id(self) -> Str {
+  match self {
+    :made_up(site) => site.name
+    :own(key, _) => key.id
   }
 }
 
@@ -47,4 +55,23 @@ pub fn Place.corner(self) -> Corner {
     :made_up(_) => Corner { west: 0, north: meter * rows * cell_meters }
     :own(_, survey) => survey.corner
   }
+}
+
+// A file's name without its ending, and with the first free number if that name is taken.
+pub fn free_name(file_name: Str, keys: [OwnKey]) -> Text {
+  claim not is_taken(result, keys)
+
+  stem = unicode.trim(file_name.cut_last('.').0)
+  wanted = if stem.is_empty() { "Survey" } else { stem }
+  var name: Text = wanted, number = 1
+  while is_taken(name, keys) {
+    number += 1
+    name = "{wanted} ({number})"
+  }
+
+  name
+}
+
+fn is_taken(name: Str, keys: [OwnKey]) -> Bool {
+  keys.any(key => key.name == name) or Site.all.any(site => site.title == name)
 }

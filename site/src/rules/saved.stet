@@ -6,8 +6,18 @@ import ./grid { cell_count }
 import ./places { Place }
 import ./sites { Site }
 import ./slopes { Limit }
+import ./survey { Survey }
 
-pub data Saved is Json { last_site: Site = :blackrigg, schemes: Map<Site, Scheme> = Map() }
+// If the last site to be chosen was the planner's own, `last_own_site` has its id.
+pub data Saved is Json {
+  last_site: Site = :blackrigg,
+  last_own_site: Text? = none,
+  schemes: Map<Site, Scheme> = Map(),
+}
+
+// Each of the planner's own sites is saved by itself.
+pub data OwnSite { survey: Survey, scheme: Scheme }
+pub OwnSite is Json { is_saved = true }
 
 // A planner's work on one site.
 pub data Scheme is Json {
@@ -43,6 +53,26 @@ pub fn Saved.replace(edit self, site: Site, base: Scheme, next: Scheme) -> Bool 
   if @scheme_for(site) != base { return false }
   @schemes[site] = next
   true
+}
+
+pub fn OwnSite.replace(edit self, base: Scheme, next: Scheme) -> Bool {
+  claim result == (old @scheme == base)
+  claim @scheme == if result { next } else { old @scheme }
+  claim @survey == old @survey
+
+  if @scheme != base { return false }
+  @scheme = next
+  true
+}
+
+// If an own site has gone by the next visit, that begins at Blackrigg Bing.
+pub fn Saved.choose(edit self, site: Place) {
+  claim identical(@schemes, old @schemes)
+
+  (@last_site, @last_own_site) = match site {
+    :made_up(it) => (it, none)
+    :own(key, _) => (Site.blackrigg, some(key.id))
+  }
 }
 
 // The work is done again over the survey, so a save that's been tampered with can't break a rule.

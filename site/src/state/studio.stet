@@ -8,18 +8,22 @@ import ../rules/easing
 import ../rules/design { Design }
 import ../rules/earthworks { Compaction }
 import ../rules/grid { Cell }
+import ../rules/places { Place }
 import ../rules/saved { Saved, Scheme }
 import ../rules/sites { Site }
 import ../rules/slopes { Limit, steep_cells }
+import ./shelf
 
 live slot = storage.slot("regrading", Saved {}, on.outside_change: follow_other_tab())
+live own_sites = storage.watch(shelf.prefix, on.outside_change: follow_own_sites())
 
-pub var site: Site = @slot.value.last_site
+pub var site: Place =
+  find_site(@slot.value.last_own_site else "") else :made_up(@slot.value.last_site)
 
 // The site's scheme as this tab last read or saved it.
-var known: Scheme = @slot.value.scheme_for(@site)
+var known: Scheme = scheme_on(@site) else panic("the site has just been found")
 
-pub var design: Design = @known.design_on(:made_up(@site))
+pub var design: Design = @known.design_on(@site)
 pub var limit: Limit = @known.limit
 pub var compaction: Compaction = @known.compaction
 pub var history = History<Design>.new(max_steps: 100)
@@ -27,30 +31,60 @@ pub var history = History<Design>.new(max_steps: 100)
 // While a stroke is being painted, this is the design as it was when the stroke began.
 var before_stroke: Design? = none
 
+// Why a file was refused, or why the site has changed by itself.
+pub var notice: Text? = none
+
 pub live is_save_unreadable = @slot.is_unreadable
 pub live is_painting = @before_stroke is not none
 pub live heights = @design.heights()
 pub live steep = steep_cells(@design.plots, @limit)
 
-pub fn open_site(site: Site) {
+pub fn set_notice(notice: Text?) { @notice = notice }
+
+pub fn find_site(id: Str) -> Place? {
+  if Site.from_name(id) is some(made_up) { return :made_up(made_up) }
+  key = try shelf.listed.first_where(it => it.id == id)
+  :own(key, (try shelf.find(key)).survey)
+}
+
+// It's none if the site has gone.
+fn scheme_on(site: Place) -> Scheme? {
+  match site {
+    :made_up(made_up) => @slot.value.scheme_for(made_up)
+    :own(key, _) => shelf.find(key)?.scheme
+  }
+}
+
+pub fn open_site(site: Place) {
   end_stroke()
-  @site = site
-  @slot.change(it => it.last_site = site)
+  shelf.read_again()
+  (@site, @notice) = (site, none)
+  @slot.change(it => it.choose(site))
   load()
 }
 
 fn load() {
-  @known = @slot.value.scheme_for(@site)
-  (@design, @limit, @compaction) =
-    (@known.design_on(:made_up(@site)), @known.limit, @known.compaction)
+  @known = scheme_on(@site) else return leave_lost_site()
+  (@design, @limit, @compaction) = (@known.design_on(@site), @known.limit, @known.compaction)
   @before_stroke = none
   @history.clear()
+}
+
+fn leave_lost_site() {
+  @notice = "{@site.title()} was removed, so this is {Site.blackrigg.title}."
+  @site = :made_up(:blackrigg)
+  load()
+}
+
+fn follow_own_sites() {
+  shelf.read_again()
+  follow_other_tab()
 }
 
 // Only a change to this site's ground is a reason to lose the stroke and the history. This can run
 // in the middle of `save`, so it compares with `known`, and not with what's on the page.
 fn follow_other_tab() {
-  theirs = @slot.value.scheme_for(@site)
+  theirs = scheme_on(@site) else return leave_lost_site()
   if theirs == @known { return }
   if theirs != (Scheme { ..@known, limit: theirs.limit, compaction: theirs.compaction }) {
     return load()
@@ -62,14 +96,24 @@ fn follow_other_tab() {
 fn save() {
   (shown, base) = (@site, @known)
   finished = Scheme(@before_stroke else @design, @limit, @compaction)
-  if @slot.change(it => it.replace(shown, base, finished)) {
-    @known = finished
-  } else {
-    load()
+  is_kept = match shown {
+    :made_up(made_up) => @slot.change(it => it.replace(made_up, base, finished))
+    :own(key, _) => shelf.replace(key, base, finished)
+  }
+
+  if is_kept { @known = finished } else { load() }
+  if not is_kept and @site == shown {
     toasts.show(
       "Another tab changed this site first, so your last change wasn't kept.",
       kind: :warning,
     )
+  }
+
+  // There may be room by now for work on other sites that the browser refused.
+  if shown is :made_up(_) {
+    shelf.save_changes()
+  } else if @slot.has_failed {
+    @slot.change(_ => {})
   }
 }
 

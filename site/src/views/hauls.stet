@@ -98,5 +98,5 @@ view Name(row: Row) {
 
 fn download() {
   plan = hauling.current else return
-  Files.download(File([as_csv(plan)], "{studio.site.name}-hauls.csv"))
+  Files.download(File([as_csv(plan)], "{studio.site.file_name()}-hauls.csv"))
 }

@@ -1,9 +1,11 @@
 import browser
 import icons { Icon }
+import uploads
 import widgets/dialog
 import ../rules/ascii_grid
-import ../rules/places { Place }
 import ../rules/sites { Site }
+import ../state/opening
+import ../state/shelf
 import ../state/studio
 import ./help { Help }
 
@@ -12,10 +14,23 @@ pub view Masthead() {
 
   <header class="masthead">
     <h1>"Regrading a Spoil Heap"</h1>
-    <select aria-label="Site" value={studio.site} on.change={studio.open_site(value)}>
+    <select
+      aria-label="Site"
+      value={studio.site.id()}
+      on.change={studio.open_site(studio.find_site(value) else return)}
+    >
       for site in Site.all { <option value={site.name}>{site.title}</option> }
+      for own in shelf.listed key own.id { <option value={own.id}>{own.name}</option> }
     </select>
-    <p class="muted">{studio.site.story}</p>
+    <uploads.FileButton
+      class="ghost"
+      accept=".asc,.txt"
+      multiple={false}
+      on.files={for file in value { opening.open_survey(file) }}
+    >
+      <Icon name={icons.folder_open}/>"Open survey"
+    </uploads.FileButton>
+    if studio.site is :made_up(site) { <p class="muted">{site.story}</p> }
     <div class="actions">
       <button class="ghost" disabled={not studio.history.can_undo()} on.click={studio.go_back()}>
         <Icon name={icons.undo_2}/>"Undo"
@@ -29,20 +44,33 @@ pub view Masthead() {
       </button>
       <button class="ghost" on.click={@shows_help = true}>"Help"</button>
     </div>
-    if studio.is_save_unreadable {
-      <p class="unreadable" role="alert">
-        "Your saved work couldn't be read, so the sites are shown as they were surveyed."
-      </p>
-    }
+    <Notices/>
   </header>
   <dialog.ConfirmDialog/>
   if @shows_help { <Help on.close={@shows_help = false}/> }
 }
 
+view Notices() {
+  if studio.notice is some(notice) {
+    <p class="notice">
+      <span role="alert">{notice}</span>
+      <button class="small" on.click={studio.set_notice(none)}>"Dismiss"</button>
+    </p>
+  }
+  if shelf.has_unsaved {
+    <p class="notice" role="alert">"Your changes couldn't be saved on this device."</p>
+  }
+  if studio.is_save_unreadable {
+    <p class="notice" role="alert">
+      "Your saved work couldn't be read, so the sites are shown as they were surveyed."
+    </p>
+  }
+}
+
 fn ask_to_start_again() {
   detail = "This takes off your locks and closures, and puts the ground back as it was surveyed."
   if await dialog.confirm(
-    "Start {studio.site.title} again?",
+    "Start {studio.site.title()} again?",
     detail: detail,
     accept: "Clear my work",
     is_destructive: true,
@@ -52,7 +80,7 @@ fn ask_to_start_again() {
 }
 
 fn download_design() {
-  site = Place.made_up(studio.site)
+  site = studio.site
   text = ascii_grid.write(studio.design, site.datum(), site.corner())
   Files.download(File([text], "{site.file_name()}-design.asc"))
 }

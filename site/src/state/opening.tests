@@ -1,0 +1,117 @@
+import test_tabs { BrowserTab, css, open_tab, wait }
+import ../planner { change_at, open_survey, own_site, paint, site_shown, text_of }
+import ../rules/surveys { cone, grid_file, notched, tip }
+
+with test_tabs
+
+fn fill_90_cm(tab: BrowserTab, column: Int, row: Int) {
+  tab.type("Strength", "90")
+  paint(tab, "Raise", [(column, row)])
+  wait(1s)
+}
+
+test "a survey opens as a site, whose hauls and design download under its name" {
+  tab = own_site("tip.asc", tip)
+  expect site_shown(tab) == "tip" and text_of(tab, "#slopes .badge") == "9 cells too steep"
+  for _ in 0..2 { paint(tab, "Lower", [(1, 1)]) }
+  fill_90_cm(tab, 3, 2)
+  expect text_of(tab, "#slopes .badge, .surplus .amount, #summary")
+    == "None too steep | 90 m³ | 90 m³ is hauled 24 m on average."
+
+  for button in ["Download CSV", "Download design"] { tab.click(button) }
+  expect tab.downloads().map(file => file.name) == ["tip-hauls.csv", "tip-design.asc"]
+  design = tab.downloads()[1].text()
+  expect design.starts_with(
+    "ncols 48\nnrows 32\nxllcorner 305000\nyllcorner 200720\ncellsize 10\nNODATA_value -9999\n"
+  )
+  expect design.lines()[7].starts_with("250.00 252.00 250.00 250.00 250.00 -9999 ")
+}
+
+test "trucks go round ground that's off site, or are cut off by it" {
+  (depth, report) = each(
+    (28, "0 m³ | 0 m³ | 90 m³ is hauled 504 m on average."),
+    (32, "90 m³ | 90 m³ | No cut can reach a fill yet."),
+  )
+  tab = own_site("notch.asc", notched(depth))
+  expect text_of(tab, "#slopes .badge") == "None too steep"
+  paint(tab, "Unlock", [(23, 5)])
+  paint(tab, "Reopen", [(24, 5)])
+  expect tab.is_disabled("Undo")
+  paint(tab, "Lower", [(20, 5)])
+  fill_90_cm(tab, 28, 5)
+  expect text_of(tab, ".surplus .amount, .shortage .amount, #summary") == report
+}
+
+fn all_stored(tab: BrowserTab) -> List<(Text, Text?)> {
+  tab.stored_keys(:local).map(key => (key, tab.stored(:local, key)))
+}
+
+test "each refusal has its own reason, and changes nothing" {
+  set_time_limit(120s)
+  tab = open_tab("/")
+  tab.type("Site", "Cwm Du")
+  paint(tab, "Raise", [(9, 9)])
+  before = all_stored(tab)
+  files: List<(Text, Text)> = [
+    (tip.strip_suffix(" 250") else "", "too few heights"),
+    (tip.replace("254", "25O"), "On line 7"),
+    (tip.replace("cellsize 10", "cellsize 3"), "cellsize of 1, 2, 5 or 10"),
+    (tip.replace("254", "349.11"), "more than 100 m apart"),
+    (tip.replace("nrows 4", "nrows 2").lines()[..7].join("\n"), "no cell inside its boundary"),
+    ("", "It's empty"),
+    (grid_file(49, 4, 10, (_, _) => "250"), "490 m from west to east"),
+    (tip, "no room to save it"),
+  ]
+  for (text, reason) in files {
+    tab.set_storage_full(text == tip)
+    open_survey(tab, "tip.asc", text)
+    notice = text_of(tab, "[role=alert]")
+    expect notice.starts_with("tip.asc wasn't opened. ") and notice.contains(reason)
+    expect site_shown(tab) == "Cwm Du" and tab.count(css(".masthead option")) == 3
+    expect all_stored(tab) == before
+  }
+
+  tab.set_storage_full(false)
+  tab.click("Undo")
+  expect change_at(tab, 9, 9) == "Unchanged"
+  open_survey(tab, "tip.asc", tip.replace("254", "349.10"))
+  expect site_shown(tab) == "tip" and tab.count(css(".notice")) == 0
+}
+
+test "a file that isn't text is refused, and the reason can be dismissed" {
+  tab = open_tab("/")
+  tab.add_file("tip.tif", "image/tiff", [0x49, 0x49, 0x2a, 0xff, 0xfe])
+  tab.type(css("input[type=file]"), "tip.tif")
+  wait(1s)
+  expect tab.has_text(css(".notice"), "couldn't be read as text")
+  tab.click("Dismiss")
+  expect tab.count(css(".notice")) == 0
+}
+
+test "a finished design opens as a survey that needs no work, and downloads the same" {
+  tab = open_tab("/")
+  for button in ["Ease slopes", "Balance earth", "Download design"] { tab.click(button) }
+  wait(1s)
+  (finished, file) = (text_of(tab, ".report"), tab.downloads()[0])
+  open_survey(tab, file.name, file.text())
+  expect site_shown(tab) == "blackrigg-design"
+  expect text_of(tab, ".report .badge") == "None too steep | Nothing moved yet"
+  tab.click("Download design")
+  expect tab.downloads()[1].body == file.body
+
+  tab.type("Site", "Blackrigg Bing")
+  wait(1s)
+  expect text_of(tab, ".report") == finished
+}
+
+test "the largest survey can be finished, and stays so through a reload" {
+  set_time_limit(120s)
+  tab = own_site("cone.asc", cone())
+  for button in ["Ease slopes", "Balance earth"] { tab.click(button) }
+  for _ in 0..2 {
+    wait(1s)
+    expect site_shown(tab) == "cone"
+    expect text_of(tab, ".report .badge") == "None too steep | Balanced to within 1%"
+    tab.reload()
+  }
+}
