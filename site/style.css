@@ -26,8 +26,8 @@ body { background: var(--desk) }
   background: var(--card);
 
   h1 { margin: 0; font-size: 21px }
-  select { width: auto; max-width: 15rem }
-  p { flex: 1 1 14rem; margin: 0; line-height: 1.2 }
+  select { width: auto; max-width: 11rem }
+  p { flex: 1 1 13rem; margin: 0; line-height: 1.2 }
   .actions { margin-inline-start: auto }
   .notice { display: flex; flex-basis: 100%; align-items: center; gap: 12px; font-weight: 600 }
   .notice span { overflow-wrap: anywhere }

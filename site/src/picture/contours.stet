@@ -8,7 +8,9 @@ pub data Segment { from: Point, to: Point, meters: Int }
 pub fn contours(relief: Relief) -> List<Segment> {
   var segments = List<Segment>()
   for y in 0..relief.down() - 1 {
-    for x in 0..relief.across() - 1 { add_square(relief, x, y, edit segments) }
+    for x in 0..relief.across() - 1 {
+      if relief.has_square(x, y) { add_square(relief, x, y, edit segments) }
+    }
   }
 
   segments
@@ -28,7 +30,7 @@ pub fn add_square(relief: Relief, x: Int, y: Int, edit segments: List<Segment>) 
 }
 
 fn steps_below(height: F64) -> Int {
-  (height / F64(interval_meters)).floor().to_int_clamped(-999, 999)
+  (height / F64(interval_meters)).floor().to_int() else panic("a height is finite")
 }
 
 // Where the square's sides pass through this level, in order round it.

@@ -21,7 +21,12 @@ pub var degrees = 24
 // How far the model is from the survey to the design.
 pub var percent_done = 100
 
-pub live camera = Camera(@degrees)
+// It's fitted to the survey and not the design, so that it holds still during a stroke.
+pub live camera = match studio.site {
+  :made_up(_) => Camera(@degrees)
+  :own(_, survey) => Camera(@degrees).fitted_to(heights_at(survey.surveyed(), 0.0))
+}
+
 pub live ground = heights_at(studio.design, F64(@percent_done) / 100.0)
 pub live model_tints = tints.model(studio.design, studio.steep, F64(@percent_done) / 100.0)
 pub live traced: Movement? = hauling.movements.first_where(it => @traced_name == it.name())

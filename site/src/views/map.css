@@ -1,5 +1,8 @@
 .edge { fill: none; stroke-linecap: square }
 
+.off-site .area { fill: var(--card); shape-rendering: crispEdges }
+.off-site .edge { stroke: #23302a; stroke-width: 0.5 }
+
 #steep rect { fill: var(--steep); opacity: 0.45 }
 .steep .area { fill: url(#steep) }
 .steep .edge { stroke: var(--steep); stroke-width: 0.8 }

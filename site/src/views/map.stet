@@ -12,12 +12,14 @@ const pixels_per_meter = 3
 const samples_per_cell = 4
 
 pub view SiteMap(tints: List<Color>, children: view()) {
+  live ground = heights_at(studio.design, 1.0, datum: studio.site.datum())
+
   task repaint {
-    restart on tints, studio.heights
+    restart on tints, @ground
 
     await next_draw()
     canvas = document.element("canvas#relief")
-    paint(canvas, Relief(heights_at(studio.design, 1.0), tints, samples_per_cell))
+    paint(canvas, Relief(@ground, tints, samples_per_cell))
   }
 
   <canvas
@@ -27,6 +29,7 @@ pub view SiteMap(tints: List<Color>, children: view()) {
   ></canvas>
   <svg id="map" viewBox="0 0 {map_width} {map_height}" role="img" aria-label="Map of the site">
     <Hatching/>
+    <Region name="off-site" cells={studio.design.plots.map(plot => not plot.is_on_site())}/>
     <Region
       name="locked"
       cells={studio.design.plots.map(plot => plot.is_locked and not plot.cover.is_preserved)}
@@ -114,6 +117,7 @@ fn paint(canvas: HTMLCanvasElement, relief: Relief) {
   shading_pen.put_image_data(image, 0, 0)
 
   pen.set_transform(pixels_per_meter, 0, 0, pixels_per_meter, 0, 0)
+  pen.clear_rect(0, 0, map_width, map_height)
   pen.draw_image(shading, 0, 0, map_width, map_height)
   segments = contours(relief)
   trace_contours(pen, segments, 0.33)

@@ -1,7 +1,8 @@
 import test_tabs { BrowserTab, css, open_tab }
-import ../planner { marked }
+import ../planner { marked, own_site }
 import ../rules/grid { cell_at, is_boundary }
 import ../rules/sites { Site }
+import ../rules/surveys { tip }
 
 with test_tabs
 
@@ -35,4 +36,17 @@ test "woods, water and buildings, which are always closed, are drawn as themselv
   expect marked(tab, "building") == [1226, 1227, 1228, 1274, 1275, 1276]
   expect tab.count(css("#map .tree")) == covers.count(cover => cover == :wood)
   expect (tab.attribute(css("#map .water"), "d") else "").contains("M385 225L395 225")
+}
+
+test "both maps are blank off site, and mark the boundary beside it" {
+  tab = own_site("tip.asc", tip)
+  tab.click(each("Landform", "Cut, fill and hauls"))
+  scale = tab.bounding_box(css("#relief")).width / 480.0
+  expect tab.color_at(css("#relief"), 45.0 * scale, 25.0 * scale).a == 255
+  for x in [55.0, 255.0] {
+    expect tab.color_at(css("#relief"), x * scale, 25.0 * scale).a == 0
+  }
+
+  expect marked(tab, "off-site").size == 1536 - 20 and marked(tab, "closed").is_empty()
+  expect marked(tab, "locked") == [0, 1, 2, 3, 4, 48, 52, 96, 100, 144, 145, 146, 147, 148]
 }

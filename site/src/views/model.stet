@@ -32,7 +32,6 @@ pub view Model(detail: Int) {
     }
 
     painter.surface(studio.design.plots.map(plot => plot.cover))
-    painter.sides()
   }
 
   <canvas
@@ -51,7 +50,11 @@ fn Painter.surface(self, covers: [Cover]) {
   var facets_done = List.filled(covers.size, 0)
   for y in far_to_near(@relief.down(), @camera.nearer().y) {
     for x in far_to_near(@relief.across(), @camera.nearer().x) {
-      if x + 1 < @relief.across() and y + 1 < @relief.down() { @facet(x, y) }
+      if @relief.has_square(x, y) {
+        @facet(x, y)
+        @sides(x, y)
+      }
+
       cell = cell_under(@relief.point(x, y))
       facets_done[cell] += 1
       if facets_done[cell] < @relief.detail * @relief.detail { continue }
@@ -76,19 +79,22 @@ fn Painter.facet(self, x: Int, y: Int) {
   @polygon([c.mix(a, 1.1), d.mix(b, 1.1), a.mix(c, 1.1), b.mix(d, 1.1)], @relief.color(x, y))
 }
 
-// The two edges of the block that face the viewer.
-fn Painter.sides(self) {
-  near_x = if @camera.nearer().x >= 0.0 { @relief.across() - 1 } else { 0 }
-  near_y = if @camera.nearer().y >= 0.0 { @relief.down() - 1 } else { 0 }
-  @side(List.filled_by(@relief.down(), y => (near_x, y)), soil.scale(0.75))
-  @side(List.filled_by(@relief.across(), x => (x, near_y)), soil)
+// Where a facet is at the edge of the site, the block has a side, which shows if it faces the
+// viewer.
+fn Painter.sides(self, x: Int, y: Int) {
+  (near_x, beyond_x) = if @camera.nearer().x >= 0.0 { (x + 1, x + 1) } else { (x, x - 1) }
+  (near_y, beyond_y) = if @camera.nearer().y >= 0.0 { (y + 1, y + 1) } else { (y, y - 1) }
+  if not @relief.has_square(beyond_x, y) { @side([(near_x, y), (near_x, y + 1)], soil.scale(0.75)) }
+  if not @relief.has_square(x, beyond_y) { @side([(x, near_y), (x + 1, near_y)], soil) }
 }
 
-fn Painter.side(self, edge: [(Int, Int)], color: Color) {
-  top = edge.map(((x, y)) => @corner(x, y))
-  bottom = edge.map(((x, y)) => @camera.project(@relief.point(x, y), 0.0))
-  @polygon(top + bottom.reversed(), color)
+fn Painter.side(self, ends: [(Int, Int)], color: Color) {
+  top = ends.map(((x, y)) => @corner(x, y))
+  bottom = ends.map(((x, y)) => @camera.project(@relief.point(x, y), 0.0))
+  @polygon(widened(top) + widened(bottom).reversed(), color)
 }
+
+fn widened(ends: [Point]) -> List<Point> { [ends[1].mix(ends[0], 1.1), ends[0].mix(ends[1], 1.1)] }
 
 fn Painter.tree(self, cell: Cell, ground: F64) {
   tree = tree_on(cell)

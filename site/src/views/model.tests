@@ -1,7 +1,8 @@
 import test_tabs { BrowserTab, TestColor, css, open_tab, wait }
-import ../planner { text_of }
+import ../planner { own_site, text_of }
 import ../rules/grid { cell_at }
 import ../rules/sites { Site }
+import ../rules/surveys { cone, tip }
 
 with test_tabs
 
@@ -114,4 +115,32 @@ test "the brush does nothing while it's off the model, however long that is, fro
   // It's still one stroke.
   tab.click("Undo")
   expect tab.is_disabled("Undo")
+}
+
+// Where a point is on the board. Its height is above the least that the site may be designed to.
+fn seen(tab: BrowserTab, at: Point, height: F64) -> Point {
+  Camera(24).project(at, height).scale(tab.bounding_box(css(".board")).width / 480.0)
+}
+
+test "the model of a high site shows its cone, which can be pointed at" {
+  set_time_limit(120s)
+  tab = own_site("cone.asc", cone())
+  tab.click("3D model")
+  (peak, plain) = (seen(tab, vec2(245.0, 165.0), 62.0), seen(tab, vec2(105.0, 165.0), 37.0))
+  (red, gray) =
+    (tab.color_at(css("#model"), peak.x, peak.y), tab.color_at(css("#model"), plain.x, plain.y))
+  expect red.r > red.g + 30 and gray.a == 255 and gray.r < gray.g + 10
+  tab.point_at(css(".board"), peak.x, peak.y)
+  expect text_of(tab, ".readout strong, #height") == "G5 · Ground | Height 437.91 m"
+}
+
+test "the model is blank off site, and has sides where the site ends" {
+  tab = own_site("tip.asc", tip)
+  tab.click("3D model")
+  side = seen(tab, vec2(25.0, 38.0), 20.0)
+  expect tab.color_at(css("#model"), side.x, side.y) == TestColor { r: 128, g: 100, b: 74, a: 255 }
+  for height in [0.0, 48.0] {
+    beyond = seen(tab, vec2(240.0, 160.0), height)
+    expect tab.color_at(css("#model"), beyond.x, beyond.y).a == 0
+  }
 }

@@ -40,13 +40,14 @@ pub view ModelControls() {
   </div>
 }
 
-// The rim of the brush, draped over the model.
+// The rim of the brush, draped over the model. Off site, it's level with the brush's middle.
 pub view BrushRing() {
+  middle = viewing.ground[painting.cursor] else return
   reach = (F64(painting.brush.radius) + 0.5) * F64(cell_meters)
   points = List.filled_by(36, i => {
     angle = F64(i * 10).to_radians()
     at = middle_of(painting.cursor) + vec2(angle.cos(), angle.sin()).scale(reach)
-    seen = viewing.camera.project(at, viewing.ground[cell_under(at)])
+    seen = viewing.camera.project(at, viewing.ground[cell_under(at)] else middle)
     "{seen.x},{seen.y}"
   })
 
