@@ -10,8 +10,8 @@ pub type Radius = Int where 0 <= it <= 8
 // The most centimeters by which one dab raises or lowers the ground.
 pub type Strength = Int where 10 <= it <= 200
 
-// `level` is the height that the tool of that name works toward.
-pub data Brush { tool: Tool, radius: Radius, strength: Strength, level: Height = 0 }
+// `level` is the height that the tool of that name works toward. Without one, it does nothing.
+pub data Brush { tool: Tool, radius: Radius, strength: Strength, level: Height? = none }
 
 // Only Unlock takes off a lock, and only Reopen takes off a closure.
 spec fn Tool.spares(self, was: Plot, now: Plot) -> Bool {
@@ -81,7 +81,7 @@ fn Brush.goal(self, plots: [Plot], cell: Cell) -> Int {
     :smooth => plots[cell].height
       + neighbors[cell].sum(other => plots[other].height - plots[cell].height)
         / neighbors[cell].size
-    :level => @level
+    :level => @level else plots[cell].height
     :restore => plots[cell].surveyed
     :lock | :unlock | :close | :open => plots[cell].height
   }

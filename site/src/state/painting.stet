@@ -19,7 +19,14 @@ pub fn set_strength(strength: Strength) { @brush.strength = strength }
 
 pub fn press(cell: Cell) {
   (@cursor, @is_off_ground) = (cell, false)
-  @brush.level = studio.heights[cell]
+  @brush.level = none
+  dab(cell)
+}
+
+// A stroke that begins off site has no level until it reaches some ground.
+fn dab(cell: Cell) {
+  plot = studio.design.plots[cell]
+  if @brush.level is none and plot.is_on_site() { @brush.level = plot.height }
   studio.dab(@brush, cell)
 }
 
@@ -27,7 +34,7 @@ pub fn press(cell: Cell) {
 pub fn move_to(cell: Cell) {
   if studio.is_painting {
     way: List<Cell> = if @is_off_ground { [cell] } else { cells_toward(@cursor, cell) }
-    for passed in way { studio.dab(@brush, passed) }
+    for passed in way { dab(passed) }
   }
 
   (@cursor, @is_off_ground) = (cell, false)
@@ -46,7 +53,7 @@ task keep_dabbing {
 
   await sleep(250ms)
   loop {
-    studio.dab(@brush, @cursor)
+    dab(@cursor)
     await sleep(80ms)
   }
 }
