@@ -91,6 +91,11 @@ pub fn own_site(name: Str, text: Str) -> BrowserTab {
   tab
 }
 
+// The key under which one of the planner's own sites is stored.
+pub fn key_of(tab: BrowserTab, name: Str) -> Text {
+  tab.stored_keys(:local).first_where(key => key.ends_with("/{name}")) else panic("it's stored")
+}
+
 pub fn site_shown(tab: BrowserTab) -> Text {
   option = css(`option[value="` + tab.value("Site") + `"]`)
   tab.name_of(option)

@@ -68,6 +68,13 @@ pub fn add(file_name: Str, survey: Survey) -> OwnKey? {
   key
 }
 
+// Returns false if the browser refuses.
+pub fn remove(key: OwnKey) -> Bool {
+  if not Storage.set(:local, storage_key(key), none) { return false }
+  @entries.swap_remove(key)
+  true
+}
+
 // Refuses a scheme that wasn't made from the one that's saved now, or whose site has gone.
 pub fn replace(key: OwnKey, base: Scheme, next: Scheme) -> Bool {
   read_again()

@@ -8,13 +8,13 @@ import ../rules/easing
 import ../rules/design { Design }
 import ../rules/earthworks { Compaction }
 import ../rules/grid { Cell }
-import ../rules/places { Place }
+import ../rules/places { OwnKey, Place }
 import ../rules/saved { Saved, Scheme }
 import ../rules/sites { Site }
 import ../rules/slopes { Limit, steep_cells }
 import ./shelf
 
-live slot = storage.slot("regrading", Saved {}, on.outside_change: follow_other_tab())
+live slot = storage.slot("regrading", Saved {}, on.outside_change: follow_save())
 live own_sites = storage.watch(shelf.prefix, on.outside_change: follow_own_sites())
 
 pub var site: Place =
@@ -63,6 +63,14 @@ pub fn open_site(site: Place) {
   load()
 }
 
+pub fn remove_site(key: OwnKey) {
+  if shelf.remove(key) {
+    follow_save()
+  } else {
+    @notice = "This browser wouldn't remove {key.name}."
+  }
+}
+
 fn load() {
   @known = scheme_on(@site) else return leave_lost_site()
   (@design, @limit, @compaction) = (@known.design_on(@site), @known.limit, @known.compaction)
@@ -78,12 +86,12 @@ fn leave_lost_site() {
 
 fn follow_own_sites() {
   shelf.read_again()
-  follow_other_tab()
+  follow_save()
 }
 
 // Only a change to this site's ground is a reason to lose the stroke and the history. This can run
 // in the middle of `save`, so it compares with `known`, and not with what's on the page.
-fn follow_other_tab() {
+fn follow_save() {
   theirs = scheme_on(@site) else return leave_lost_site()
   if theirs == @known { return }
   if theirs != (Scheme { ..@known, limit: theirs.limit, compaction: theirs.compaction }) {
@@ -161,7 +169,10 @@ pub fn balance() {
 }
 
 fn change(make: fn(edit Design)) {
+  // Saving a stroke may show that its site has gone, and the change wasn't meant for another.
+  meant_for = @site
   end_stroke()
+  if @site != meant_for { return }
   @history.change(edit @design, make)
   save()
 }

@@ -3,6 +3,7 @@ import icons { Icon }
 import uploads
 import widgets/dialog
 import ../rules/ascii_grid
+import ../rules/places { OwnKey }
 import ../rules/sites { Site }
 import ../state/opening
 import ../state/shelf
@@ -30,7 +31,10 @@ pub view Masthead() {
     >
       <Icon name={icons.folder_open}/>"Open survey"
     </uploads.FileButton>
-    if studio.site is :made_up(site) { <p class="muted">{site.story}</p> }
+    match studio.site {
+      :made_up(site) => <p class="muted">{site.story}</p>
+      :own(own, _) => <button class="ghost" on.click={await ask_to_remove(own)}>"Remove site"</button>
+    }
     <div class="actions">
       <button class="ghost" disabled={not studio.history.can_undo()} on.click={studio.go_back()}>
         <Icon name={icons.undo_2}/>"Undo"
@@ -69,13 +73,26 @@ view Notices() {
 
 fn ask_to_start_again() {
   detail = "This takes off your locks and closures, and puts the ground back as it was surveyed."
-  if await dialog.confirm(
-    "Start {studio.site.title()} again?",
+  site = studio.site
+  is_sure = await dialog.confirm(
+    "Start {site.title()} again?",
     detail: detail,
     accept: "Clear my work",
     is_destructive: true,
+  )
+
+  // Another tab may have removed the site while the question was open.
+  if is_sure and studio.site == site { studio.start_again() }
+}
+
+fn ask_to_remove(site: OwnKey) {
+  if await dialog.confirm(
+    "Remove {site.name}?",
+    detail: "This takes its survey and your work on it out of this browser. It can't be undone.",
+    accept: "Remove it",
+    is_destructive: true,
   ) {
-    studio.start_again()
+    studio.remove_site(site)
   }
 }
 

@@ -1,0 +1,157 @@
+import test_tabs { BrowserTab, css, open_tab, wait }
+import ../planner {
+  Change, change_at, key_of, make_change, open_survey, own_site, paint, point, site_shown, text_of,
+}
+import ../rules/surveys { notched, tip }
+
+with test_tabs
+
+const removed = "tip was removed, so this is Blackrigg Bing."
+
+fn remove_shown(tab: BrowserTab) {
+  tab.click("Remove site")
+  tab.click("Remove it")
+  wait(1s)
+}
+
+fn own_names(tab: BrowserTab) -> List<Text> {
+  List.filled_by(tab.count(css(".masthead option")) - 3, i => {
+    tab.name_of(css(".masthead option:nth-child({i + 4})"))
+  })
+}
+
+test "an own site is shared between tabs, outlasts a reload, and can be started again" {
+  set_time_limit(120s)
+  other = open_tab("/")
+  tab = own_site("tip.asc", tip)
+  expect site_shown(other) == "Blackrigg Bing"
+  other.type("Site", "tip")
+  paint(tab, "Lower", [(1, 1)])
+  tab.type("Lost in compaction", "22")
+  expect change_at(other, 1, 1) == "Cut 1.00 m" and other.value("Lost in compaction") == "22"
+
+  tab.reload()
+  expect change_at(tab, 1, 1) == "Cut 1.00 m" and tab.value("Lost in compaction") == "22"
+  make_change(tab, :start_again)
+  expect change_at(other, 1, 1) == "Unchanged" and text_of(other, "#height") == "Height 254.00 m"
+  tab.click("Undo")
+  expect change_at(other, 1, 1) == "Cut 1.00 m"
+}
+
+test "removing a site asks first, moves every tab off it, and spares the other sites" {
+  set_time_limit(120s)
+  tab = own_site("tip.asc", tip)
+  open_survey(tab, "tip.asc", tip)
+  for site in ["Wheal Prosper", "tip (2)", "tip"] {
+    tab.type("Site", site)
+    paint(tab, "Lower", [(2, 2)])
+    expect tab.is_visible("Remove site") == (site != "Wheal Prosper")
+  }
+
+  second = open_tab("/")
+  tab.click("Remove site")
+  tab.click("Cancel")
+  expect site_shown(second) == "tip" and own_names(tab) == ["tip", "tip (2)"]
+
+  remove_shown(tab)
+  for it in [tab, second] {
+    expect site_shown(it) == "Blackrigg Bing" and text_of(it, "[role=alert]") == removed
+    expect own_names(it) == ["tip (2)"] and it.is_disabled("Undo")
+  }
+
+  tab.reload()
+  expect site_shown(tab) == "Blackrigg Bing" and change_at(tab, 2, 2) == "Unchanged"
+  for site in ["Wheal Prosper", "tip (2)"] {
+    tab.type("Site", site)
+    expect change_at(tab, 2, 2) == "Cut 1.00 m"
+  }
+}
+
+test "no change in a tab that missed a removal brings the site back, or lands on another" {
+  set_time_limit(180s)
+  tab = own_site("tip.asc", notched(5).replace("300\n", "310\n"))
+  for column in [5, 6] { paint(tab, "Lower", [(column, 26)]) }
+  tab.click("Undo")
+  before = tab.stored(:local, "regrading")
+  tab.store(:local, key_of(tab, "tip"), none, is_heard: false)
+  make_change(tab, Change.all[each(0..8)])
+  expect tab.stored_keys(:local) == ["regrading"] and tab.stored(:local, "regrading") == before
+  expect site_shown(tab) == "Blackrigg Bing" and text_of(tab, "[role=alert]") == removed
+}
+
+test "nor does a stroke or a question that was under way when the site was removed" {
+  set_time_limit(120s)
+  tab = open_tab("/")
+  paint(tab, "Lower", [(9, 9)])
+  open_survey(tab, "tip.asc", tip)
+  (painter, before) = (open_tab("/"), tab.stored(:local, "regrading"))
+  point(painter, 1, 1)
+  painter.pointer_down()
+  tab.click("Start again")
+  remove_shown(open_tab("/"))
+
+  point(painter, 15, 13)
+  painter.pointer_up()
+  tab.click("Clear my work")
+  expect tab.stored_keys(:local) == ["regrading"] and tab.stored(:local, "regrading") == before
+  expect change_at(tab, 9, 9) == "Cut 1.00 m" and change_at(painter, 15, 13) == "Unchanged"
+}
+
+test "nor does Ease slopes, if ending a finger's stroke is what shows that the site has gone" {
+  tab = own_site("tip.asc", tip)
+  cell = tab.bounding_box(css(".board")).width / 48.0
+  before = tab.stored(:local, "regrading")
+  tab.finger_down(css(".board"), 2.5 * cell, 2.5 * cell)
+  tab.store(:local, key_of(tab, "tip"), none, is_heard: false)
+  tab.fire_event("Ease slopes", "click")
+  expect site_shown(tab) == "Blackrigg Bing" and tab.stored(:local, "regrading") == before
+}
+
+test "a new site with a removed one's name doesn't get a stale tab's work" {
+  tab = own_site("tip.asc", tip)
+  key = key_of(tab, "tip")
+  fresh = tab.stored(:local, key)
+  tab.store(:local, key, none, is_heard: false)
+  tab.store(:local, "{prefix}another-id/tip", fresh, is_heard: false)
+  paint(tab, "Lower", [(1, 1)])
+  expect tab.stored(:local, key_of(tab, "tip")) == fresh and text_of(tab, "[role=alert]") == removed
+}
+
+test "a tab that missed another's work on an own site gives up its change, and says so" {
+  tab = own_site("tip.asc", tip)
+  theirs = tab.stored(:local, key_of(tab, "tip"))?.replace(`"limit":4`, `"limit":2`)
+  tab.store(:local, key_of(tab, "tip"), theirs, is_heard: false)
+  paint(tab, "Lower", [(1, 1)])
+  expect tab.stored(:local, key_of(tab, "tip")) == theirs and tab.value("Steepest allowed") == "2"
+  expect change_at(tab, 1, 1) == "Unchanged" and tab.has_text(css(".toast"), "Another tab")
+}
+
+test "work that a full device refuses is saved with the next change on either kind of site" {
+  set_time_limit(120s)
+  (first, second) = each(("tip", "Cwm Du"), ("Cwm Du", "tip"))
+  tab = own_site("tip.asc", tip)
+  tab.type("Site", first)
+  tab.set_storage_full(true)
+  paint(tab, "Lower", [(1, 1)])
+  expect tab.is_visible("Your changes couldn't be saved on this device.")
+  for site in [second, first] { tab.type("Site", site) }
+  expect change_at(tab, 1, 1) == "Cut 1.00 m"
+
+  tab.type("Site", second)
+  tab.set_storage_full(false)
+  paint(tab, "Lower", [(1, 1)])
+  expect tab.count(css(".notice")) == 0
+  tab.reload()
+  tab.type("Site", first)
+  expect change_at(tab, 1, 1) == "Cut 1.00 m"
+}
+
+test "a site can be removed from a full device, and its unsaved work doesn't bring it back" {
+  (tab, other) = (own_site("tip.asc", tip), open_tab("/"))
+  tab.set_storage_full(true)
+  paint(tab, "Lower", [(1, 1)])
+  remove_shown(other)
+  tab.set_storage_full(false)
+  paint(tab, "Lower", [(1, 1)])
+  expect tab.stored_keys(:local) == ["regrading"] and own_names(tab).is_empty()
+}
