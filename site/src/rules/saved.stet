@@ -9,11 +9,16 @@ import ./slopes { Limit }
 import ./survey { Survey }
 
 // If the last site to be chosen was the planner's own, `last_own_site` has its id.
-pub data Saved is Json {
+// If the save that this was read from was damaged, `lost` has the sites whose work was in that
+// part.
+pub data Saved {
   last_site: Site = :blackrigg,
   last_own_site: Text? = none,
   schemes: Map<Site, Scheme> = Map(),
+  lost: List<Site>? = none,
 }
+
+pub Saved is Json { skip lost }
 
 // Each of the planner's own sites is saved by itself.
 pub data OwnSite { survey: Survey, scheme: Scheme }
@@ -63,6 +68,27 @@ pub fn OwnSite.replace(edit self, base: Scheme, next: Scheme) -> Bool {
   if @scheme != base { return false }
   @scheme = next
   true
+}
+
+// Damage may leave the text as no JSON at all, so each part is then looked for by itself.
+pub fn salvage(text: Str) -> Saved? {
+  // Text that has lost the word "schemes" still reads, but as if there were no work in it.
+  if text.contains(`"schemes"`) and json.try_decode<Saved>(text) is some(whole) { return whole }
+
+  var saved = json.try_decode<Saved>(text.cut_text(`,"schemes"`).0 + "}") else Saved {}
+  var lost = List<Site>()
+  for site in Site.all {
+    rest = text.cut_text("[\"{site.name}\",").1 else continue
+
+    // A scheme has no braces inside it.
+    if json.try_decode<Scheme>(rest.cut('}').0 + "}") is some(scheme) {
+      saved.schemes[site] = scheme
+    } else {
+      lost.push(site)
+    }
+  }
+
+  Saved { ..saved, lost }
 }
 
 // If an own site has gone by the next visit, that begins at Blackrigg Bing.

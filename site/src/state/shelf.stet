@@ -16,6 +16,7 @@ data Entry { text: Text, site: OwnSite?, is_unsaved: Bool = false }
 var entries: Map<OwnKey, Entry> = stored_entries(Map())
 
 pub live listed = @entries.keys().filter(key => find(key) is not none).sorted_by(key => key.name)
+pub live damaged = @entries.keys().filter(key => find(key) is none)
 pub live has_unsaved = @entries.any((_, entry) => entry.is_unsaved)
 
 pub fn find(key: OwnKey) -> OwnSite? { @entries.get(key)?.site }

@@ -155,3 +155,45 @@ test "a site can be removed from a full device, and its unsaved work doesn't bri
   paint(tab, "Lower", [(1, 1)])
   expect tab.stored_keys(:local) == ["regrading"] and own_names(tab).is_empty()
 }
+
+test "a damaged own site costs only itself, and is kept until it's discarded" {
+  set_time_limit(180s)
+  tab = own_site("tip.asc", tip)
+  open_survey(tab, "tip.asc", tip)
+  for site in ["Wheal Prosper", "tip", "tip (2)"] {
+    tab.type("Site", site)
+    paint(tab, "Lower", [(2, 2)])
+  }
+
+  // The first is a surveyed height, and the others are the one that was lowered.
+  (good, bad) = each(("5245", "null"), ("4745", "99999"), ("4745", "47O5"))
+  key = key_of(tab, "tip (2)")
+  spoiled = tab.stored(:local, key)?.replace(good, bad)
+  tab.store(:local, key, spoiled)
+  expect tab.is_visible("tip (2) couldn't be read, so this is Blackrigg Bing.")
+
+  tab.reload()
+  expect text_of(tab, "[role=alert]")
+    == "A site couldn't be read, so tip (2) is left out of the list."
+  expect site_shown(tab) == "Blackrigg Bing" and own_names(tab) == ["tip"]
+  for site in ["Wheal Prosper", "tip"] {
+    tab.type("Site", site)
+    expect change_at(tab, 2, 2) == "Cut 1.00 m"
+  }
+
+  open_survey(tab, "tip.asc", tip)
+  expect site_shown(tab) == "tip (3)" and tab.stored(:local, key) == spoiled
+  tab.click("Discard tip (2)")
+  tab.click("Remove it")
+  expect tab.stored(:local, key) is none and tab.count(css(".notice")) == 0
+  expect site_shown(tab) == "tip (3)"
+}
+
+test "damage to the made-up sites' save costs an own site nothing" {
+  tab = own_site("tip.asc", tip)
+  paint(tab, "Lower", [(2, 2)])
+  tab.store(:local, "regrading", "rubbish")
+  tab.reload()
+  tab.type("Site", "tip")
+  expect change_at(tab, 2, 2) == "Cut 1.00 m"
+}

@@ -9,12 +9,14 @@ import ../rules/design { Design }
 import ../rules/earthworks { Compaction }
 import ../rules/grid { Cell }
 import ../rules/places { OwnKey, Place }
-import ../rules/saved { Saved, Scheme }
+import ../rules/saved { Saved, Scheme, salvage }
 import ../rules/sites { Site }
 import ../rules/slopes { Limit, steep_cells }
 import ./shelf
 
-live slot = storage.slot("regrading", Saved {}, on.outside_change: follow_save())
+live slot =
+  storage.slot("regrading", Saved {}, from_text: salvage, on.outside_change: follow_save())
+
 live own_sites = storage.watch(shelf.prefix, on.outside_change: follow_own_sites())
 
 pub var site: Place =
@@ -34,7 +36,7 @@ var before_stroke: Design? = none
 // Why a file was refused, or why the site has changed by itself.
 pub var notice: Text? = none
 
-pub live is_save_unreadable = @slot.is_unreadable
+pub live lost_work = @slot.value.lost
 pub live is_painting = @before_stroke is not none
 pub live heights = @design.heights()
 pub live steep = steep_cells(@design.plots, @limit)
@@ -59,7 +61,7 @@ pub fn open_site(site: Place) {
   end_stroke()
   shelf.read_again()
   (@site, @notice) = (site, none)
-  @slot.change(it => it.choose(site))
+  change_slot(it => it.choose(site))
   load()
 }
 
@@ -79,7 +81,9 @@ fn load() {
 }
 
 fn leave_lost_site() {
-  @notice = "{@site.title()} was removed, so this is {Site.blackrigg.title}."
+  is_damaged = shelf.damaged.any(key => key.id == @site.id())
+  fate = if is_damaged { "couldn't be read" } else { "was removed" }
+  @notice = "{@site.title()} {fate}, so this is {Site.blackrigg.title}."
   @site = :made_up(:blackrigg)
   load()
 }
@@ -101,11 +105,24 @@ fn follow_save() {
   (@known, @limit, @compaction) = (theirs, theirs.limit, theirs.compaction)
 }
 
+// What couldn't be read is set aside before it's written over.
+fn change_slot<R: Owned>(make: pure fn(edit Saved) -> R) -> R {
+  @slot.read_again()
+  if @lost_work is not none {
+    _ = Storage.set(:local, "regrading.unread", Storage.get(:local, "regrading"))
+  }
+
+  @slot.change(it => {
+    it.lost = none
+    make(edit it)
+  })
+}
+
 fn save() {
   (shown, base) = (@site, @known)
   finished = Scheme(@before_stroke else @design, @limit, @compaction)
   is_kept = match shown {
-    :made_up(made_up) => @slot.change(it => it.replace(made_up, base, finished))
+    :made_up(made_up) => change_slot(it => it.replace(made_up, base, finished))
     :own(key, _) => shelf.replace(key, base, finished)
   }
 
@@ -121,7 +138,7 @@ fn save() {
   if shown is :made_up(_) {
     shelf.save_changes()
   } else if @slot.has_failed {
-    @slot.change(_ => {})
+    change_slot(_ => {})
   }
 }
 

@@ -156,7 +156,8 @@ test "whatever another tab saves, a stroke and its history last unless the groun
   expect change_at(tab, 30, 9) == "Unchanged"
 }
 
-const unreadable = "Your saved work couldn't be read, so the sites are shown as they were surveyed."
+const unreadable =
+  "Your saved work on Blackrigg Bing couldn't be read, so it's shown as it was surveyed."
 
 test "the planner is told if the saved work can't be read" {
   tab = small_job()
@@ -169,4 +170,31 @@ test "the planner is told if the saved work can't be read" {
   damaged = tab.stored(:local, "regrading")
   paint(tab, "Lower", [(9, 9)])
   expect not tab.is_visible(unreadable) and tab.stored(:local, "regrading.unread") == damaged
+}
+
+test "a damaged made-up site costs only itself, before the next change and after it" {
+  set_time_limit(120s)
+  tab = small_job()
+  tab.type("Site", "Cwm Du")
+  paint(tab, "Raise", [(9, 9)])
+  start = `["blackrigg",{"heights":[`
+  damaged = tab.stored(:local, "regrading")?.replace(start, start + "O")
+  (is_heard, is_reloaded) = each((false, false), (true, false), (false, true))
+  tab.store(:local, "regrading", damaged, is_heard: is_heard)
+  if is_reloaded {
+    tab.reload()
+    expect tab.is_visible(unreadable) and change_at(tab, 9, 9) == "Fill 1.00 m"
+  }
+
+  paint(tab, "Lower", [(9, 20)])
+  tab.reload()
+  expect change_at(tab, 9, 9) == "Fill 1.00 m" and change_at(tab, 9, 20) == "Cut 1.00 m"
+  expect tab.stored(:local, "regrading.unread") == damaged
+}
+
+test "the planner is told even if there's no telling which site was damaged" {
+  tab = open_tab("/")
+  tab.store(:local, "regrading", each("", "rubbish"))
+  tab.reload()
+  expect text_of(tab, "[role=alert]").starts_with("Some of your saved work couldn't be read.")
 }

@@ -33,7 +33,9 @@ pub view Masthead() {
     </uploads.FileButton>
     match studio.site {
       :made_up(site) => <p class="muted">{site.story}</p>
-      :own(own, _) => <button class="ghost" on.click={await ask_to_remove(own)}>"Remove site"</button>
+      :own(own, _) => <button class="ghost" on.click={await ask_to_remove(own)}>
+        "Remove site"
+      </button>
     }
     <div class="actions">
       <button class="ghost" disabled={not studio.history.can_undo()} on.click={studio.go_back()}>
@@ -64,10 +66,23 @@ view Notices() {
   if shelf.has_unsaved {
     <p class="notice" role="alert">"Your changes couldn't be saved on this device."</p>
   }
-  if studio.is_save_unreadable {
-    <p class="notice" role="alert">
-      "Your saved work couldn't be read, so the sites are shown as they were surveyed."
+  if studio.lost_work is some(sites) { <p class="notice" role="alert">{loss_text(sites)}</p> }
+  for site in shelf.damaged key site.id {
+    <p class="notice">
+      <span role="alert">"A site couldn't be read, so {site.name} is left out of the list."</span>
+      <button class="small" aria-label="Discard {site.name}" on.click={await ask_to_remove(site)}>
+        "Discard"
+      </button>
     </p>
+  }
+}
+
+fn loss_text(sites: [Site]) -> Text {
+  names = sites.map(site => site.title).join(" and ")
+  match sites.size {
+    0 => "Some of your saved work couldn't be read. A site that lost its work is shown as it was surveyed."
+    1 => "Your saved work on {names} couldn't be read, so it's shown as it was surveyed."
+    else => "Your saved work on {names} couldn't be read, so they're shown as they were surveyed."
   }
 }
 
