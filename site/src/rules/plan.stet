@@ -1,6 +1,7 @@
 // A plan accounts for all the earth in a design. It starts with every cut as surplus and every fill
 // as a shortage, and the only way to change that is to book a haul.
-import ./earthworks { Earthworks, Volume }
+import ./design { Design }
+import ./earthworks { Compaction, Earthworks, Volume }
 import ./grid { Cell, cell_count }
 import ./routes { is_clear }
 
@@ -60,3 +61,15 @@ pub fn Plan.book(edit self, haul: Haul) -> Bool {
 }
 
 pub fn Plan.placed(self) -> Int { @hauls.sum(haul => haul.volume) }
+
+// Nothing is dug, placed or hauled off site, in any plan for any design.
+pub proof fn stays_on_site(design: Design, compaction: Compaction, plan: Plan) {
+  require plan.works == Earthworks(design, compaction)
+  claim every haul in plan.hauls {
+    every cell in haul.route { design.plots[cell].is_on_site() }
+  }
+
+  claim every cell, plot in design.plots {
+    plot.is_on_site() or (plan.works.dug[cell] == 0 and plan.works.needed[cell] == 0)
+  }
+}

@@ -36,6 +36,19 @@ pub fn Survey.new(levels: [Int?], corner: Corner) -> Survey {
     }
   }
 
+  // A design may go as far above the midpoint of the lowest and highest cells as below it.
+  claim if succeeds {
+    every low: Cell {
+      every high: Cell {
+        if levels[low] is some(least)
+            and levels[high] is some(most)
+            and are_between(levels, least, most) {
+          result.datum + 50_00 == (least + most).floor_div(2)
+        }
+      }
+    }
+  }
+
   known = levels.filter_map(level => level)
   lowest = known.min() else fail Unfit.no_inside
   highest = known.max() else fail Unfit.no_inside
@@ -59,6 +72,12 @@ pub fn Survey.new(levels: [Int?], corner: Corner) -> Survey {
   }
 
   survey
+}
+
+spec fn are_between(levels: [Int?], least: Int, most: Int) -> Bool {
+  every level in levels {
+    if level is some(height) { least <= height <= most }
+  }
 }
 
 pub fn Survey.surveyed(self) -> Design {

@@ -71,6 +71,8 @@ pub fn add(file_name: Str, survey: Survey) -> OwnKey? {
 
 // Returns false if the browser refuses.
 pub fn remove(key: OwnKey) -> Bool {
+  claim before Storage.set(_, written, _) { written == storage_key(key) }
+
   if not Storage.set(:local, storage_key(key), none) { return false }
   @entries.swap_remove(key)
   true
