@@ -3,6 +3,7 @@
 import widgets/shortcuts
 import widgets/toasts
 import ./state/solver { Solver, WorkerSolver }
+import ./state/studio
 import ./views/checks { EarthCheck, SlopeCheck }
 import ./views/commands
 import ./views/drawings { Drawings }
@@ -23,8 +24,9 @@ view Page() {
     <Toolbox/>
     <Drawings/>
     <aside class="report" aria-label="Report">
-      <SlopeCheck/>
-      <EarthCheck/>
+      // The keys end a drag on a slider if its site goes, so that it doesn't carry on in another.
+      <SlopeCheck key={studio.site.id()}/>
+      <EarthCheck key={studio.site.id()}/>
       <Hauls/>
     </aside>
     <toasts.ToastList/>

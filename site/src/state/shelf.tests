@@ -107,6 +107,18 @@ test "nor does Ease slopes, if ending a finger's stroke is what shows that the s
   expect site_shown(tab) == "Blackrigg Bing" and tab.stored(:local, "regrading") == before
 }
 
+test "nor does the rest of a drag on a slider" {
+  tab = own_site("tip.asc", tip)
+  (slider, before) =
+    (each("Lost in compaction", "Steepest allowed"), tab.stored(:local, "regrading"))
+  tab.store(:local, key_of(tab, "tip"), none, is_heard: false)
+  tab.point_at(slider, 175.0, 8.0)
+  tab.pointer_down()
+  for x in [120.0, 70.0, 10.0] { tab.point_at(slider, x, 8.0) }
+  tab.pointer_up()
+  expect site_shown(tab) == "Blackrigg Bing" and tab.stored(:local, "regrading") == before
+}
+
 test "a new site with a removed one's name doesn't get a stale tab's work" {
   tab = own_site("tip.asc", tip)
   key = key_of(tab, "tip")
