@@ -26,7 +26,7 @@ A damaged save costs only the site that's damaged, and the page says which. A ma
 
 ## Your own sites
 
-A survey is an ASCII grid (.asc). Its header gives `ncols`, `nrows`, `xllcorner` and `yllcorner` (or `xllcenter` and `yllcenter`), `cellsize`, and `NODATA_value`, which is -9999 if it's left out. They come once each, in any order and any case. Then come the heights in meters, row by row from the north.
+A survey is an ASCII grid (.asc). Its header gives `ncols`, `nrows`, `xllcorner` and `yllcorner` (or `xllcenter` and `yllcenter`), `cellsize`, and `NODATA_value`, which is -9999 if it's left out. They come once each, in any order and any case, and a corner can't be mixed with a center. Then come the heights in meters, row by row from the north.
 
 - The cellsize is 1, 2, 5 or 10, and the grid covers at most 480 m west to east and 320 m north to south. Its north-west corner goes at the map's top left.
 - Each 10 m cell takes the mean of its values, to the nearest centimeter. Half a centimeter rounds away from sea level.
@@ -42,6 +42,7 @@ A downloaded design is 48 by 32 at cellsize 10, with -9999 off site. A made-up s
 
 - A survey's file is UTF-8 or ASCII text of at most 20 MB. Its numbers are read to 18 decimal places.
 - Its boundary is between -9,800 m and 100,000 m high, so that no design can reach -9999 m, which means no data. No one value is over 1,000,000 m from sea level, and its north-west corner's coordinates are within 10¹² m of 0.
+- Each of your own sites takes about 40 KB of the 5 MB or so that a browser gives the page.
 - Undo doesn't outlast a change of site.
 - A browser that's killed may lose the last minute's work.
 
@@ -63,10 +64,13 @@ The brief left these open.
 
 - **Every unit dug is placed or is surplus, and every unit of fill has a source or is a shortage.** That holds at each cell of every plan (`plan.stet`), and the amounts are the design's cut, less compaction, and its fill (`earthworks.stet`).
 - **All of it is listed.** For each map square, the lines that go to the table and the CSV add up to what's dug there and to what's needed there, and the volume hauled between any two squares, the surplus and the shortage are the plan's (`listing.stet`). Their distances, which square a cell is in, and turning the lines into rows and text are only tested.
-- **Locked cells never change height** in a dab of any brush, an easing or a balancing, and of those only Unlock takes off a lock, and only Reopen a closure. In every design, the boundary and preserved ground are at their surveyed heights (`design.stet`). A design comes back from the record that's saved with the same heights, locks and closures, and replacing a site's record is refused unless the new one was made from it (`saved.stet`). Which cells are the boundary, storing that record, which one a change was made from, Escape, Undo and Redo are only tested.
+- **Locked cells never change height** in a dab of any brush, an easing or a balancing, and of those only Unlock takes off a lock, and only Reopen a closure. In every design, the boundary and preserved ground are at their surveyed heights, and the boundary includes each neighbor of a cell that's off site (`design.stet`). A design comes back from the record that's saved with the same heights, locks and closures, and replacing a site's record is refused unless the new one was made from it (`saved.stet`). Which cells are neighbors or on the map's edge, storing that record, which one a change was made from, Escape, Undo and Redo are only tested.
 - **Neither Ease slopes nor Balance earth adds cut or fill to closed ground.** Easing leaves each closed cell as it was (`easing.stet`), and balancing leaves it between the height that it had and the survey's (`balancing.stet`).
 - **Each cell that easing moves was too steep, or is joined to one that was by other cells that it moves** (`easing.stet`). Its last step drops any change that isn't. Which cells are too steep and which touch, and how far a slump spreads, are only tested.
 - **Hauls never cross closed ground.** Each route goes from neighbor to neighbor, and has no closed cell in it (`plan.stet`). Gathering hauls by map square makes up no other routes, and each line's routes add up to its volume (`schedule.stet`). Which cells are neighbors, the rule about corners, and drawing the arrows are only tested.
+- **Nothing is dug, placed or hauled off site,** in any plan for any design (`plan.stet`).
+- **A survey that's accepted keeps each cell's true height, and which cells are off site,** and a design on it has 50 m each way from the midpoint (`survey.stet`). No height that can be designed is -9999 m (`ascii_grid.stet`). Reading and writing the file, which values go to a cell, and which surveys are accepted are only tested.
+- **A new site's name isn't one of those it was checked against** (`places.stet`), and removing a site writes only to the key that's made for it (`shelf.stet`). Finding the names in use, and that no two sites share a key, are only tested.
 
 ## What's checked on every run
 
@@ -77,6 +81,9 @@ The brief left these open.
 - The solver passes its check and agrees with the one in Stet's graph library, on generated designs up to whole sites with long fences and cut-off areas. That one isn't used by the page, since it doesn't give its prices.
 - The table, the CSV and the arrows show all of a whole site's plan, and no arrow is drawn over closed ground. The table keeps its order through each kind of change.
 - Locks hold through mixed sessions of strokes, Escape, Undo, Redo, changes of site and reloads, in which the page shows and saves what a plain model has (`session.tests`). Each kind of change survives a reload, and two tabs share their work. No change writes over a save that its tab missed, though the browser can't keep apart two that are milliseconds from each other.
+- A design that's downloaded and opened as a survey has the same heights at the same place, even at the limits. Each cell has what a plain average of its square meters gives, and each fault in a file has its own reason.
+- Opening, refusing or removing a survey leaves other sites' work alone. No kind of change brings a removed site back or lands on the next one, even in a tab that missed the removal. A damaged site costs only itself, and earlier saves still open.
+- No slope to a cell that's off site counts, and smoothing, easing, balancing and the drawings take no height from one.
 - While there's no plan, as during a stroke, the ledger has the surplus and shortage that the plan will.
 - Which cells are too steep, and what each brush does.
 - Easing and balancing follow the sliders, and together they finish each site. Locked or closed ground can make either impossible, but easing finds safe slopes wherever it leaves room, and the page says if any stay too steep.
@@ -87,4 +94,4 @@ The brief left these open.
 
 In site/src, rules/ has the rules and their proofs, state/ what the planner has done, picture/ the geometry of the drawings, and views/ the markup.
 
-It uses Stet's look, data table, dialogs, tabs, toasts, shortcuts, icons and undo. It leaves out extra/zoomable, whose drag pans where this page's has to paint; extra/panes, since the columns have to stack on a phone; and tooltips and menus, since every control shows its own name and the choice of site is a plain select.
+It uses Stet's look, data table, dialogs, tabs, toasts, shortcuts, icons, undo and the file button of uploads. It leaves out the list of uploads, since nothing is sent anywhere; extra/zoomable, whose drag pans where this page's has to paint; extra/panes, since the columns have to stack on a phone; and tooltips and menus, since every control shows its own name and the choice of site is a plain select.

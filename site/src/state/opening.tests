@@ -88,6 +88,14 @@ test "a file that isn't text is refused, and the reason can be dismissed" {
   expect tab.count(css(".notice")) == 0
 }
 
+test "a file of the greatest size opens, and a larger one is refused" {
+  set_time_limit(120s)
+  largest = tip + " ".repeat(20_000_000 - tip.size)
+  tab = own_site("large.asc", largest)
+  open_survey(tab, "larger.asc", largest + " ")
+  expect site_shown(tab) == "large" and tab.has_text(css(".notice"), "It's over 20 MB")
+}
+
 test "a finished design opens as a survey that needs no work, and downloads the same" {
   tab = open_tab("/")
   for button in ["Ease slopes", "Balance earth", "Download design"] { tab.click(button) }

@@ -26,6 +26,9 @@ pub view Help(on.close) {
     <p>
       "A cell is 10 m across, a map square is 40 m, and contours are 2 m apart. The model and the section exaggerate heights. Hauls are measured after compaction."
     </p>
+    <p>
+      "Open survey takes an ASCII grid (.asc) of up to 480 m by 320 m, with a cellsize of 1, 2, 5 or 10. Ground with no data is off site. Download design writes the same kind of file."
+    </p>
     <p>"When the site has the focus, the arrow keys move the brush and Space paints."</p>
     <details>
       <summary>"More keys"</summary>
