@@ -16,7 +16,7 @@ It's written in Stet, whose pages are experimental, and has only been tried in C
 3. Dig as much as you fill, allowing for compaction. **Balance earth** makes up the difference.
 4. Pick a haul from the list to trace it on the map, or download the list as CSV. The table keeps the column and direction that you sort it by, through every change of design, slider or site, until you choose another or reload. The CSV keeps its own order.
 5. Open the **3D model** to turn the site, paint on it, or play the change from survey to design.
-6. **Download design** writes the finished levels as an ASCII grid, to lie exactly over the survey.
+6. **Download design** writes the finished levels as an ASCII grid, to lie exactly over the survey. **Open design** puts such a file's heights back on the site, and works out its hauls.
 
 Your work on each site is saved in the browser, and its tabs share it. A tab that missed another's change to a site gives up its own, and says so. Help lists the keys.
 
@@ -26,7 +26,7 @@ A damaged save costs only the site that's damaged, and the page says which. A ma
 
 ## Your own sites
 
-A survey is an ASCII grid (.asc). Its header gives `ncols`, `nrows`, `xllcorner` and `yllcorner` (or `xllcenter` and `yllcenter`), `cellsize`, and `NODATA_value`, which is -9999 if it's left out. They come once each, in any order and any case, and a corner can't be mixed with a center. Then come the heights in meters, row by row from the north.
+A survey is an ASCII grid (.asc). Its header gives `ncols`, `nrows`, `xllcorner` and `yllcorner` (or `xllcenter` and `yllcenter`), `cellsize`, and `NODATA_value`, which is -9999 if it's left out. They come once each, in any order and any case, and a corner can't be mixed with a center. Then come the heights in meters, row by row from the north. If `NODATA_value` is `nan`, in any case of letters, each `nan` is no data. In any other file, `nan` is refused.
 
 - The cellsize is 1, 2, 5 or 10, and the grid covers at most 480 m west to east and 320 m north to south. Its north-west corner goes at the map's top left.
 - Each 10 m cell takes the mean of its values, to the nearest centimeter. Half a centimeter rounds away from sea level.
@@ -38,10 +38,22 @@ A survey is an ASCII grid (.asc). Its header gives `ncols`, `nrows`, `xllcorner`
 
 A downloaded design is 48 by 32 at cellsize 10, with -9999 off site. A made-up site's south-west corner is at 0, 0. Opened as a survey, a design has the same heights at the same place.
 
+## Opening a design
+
+**Open design** puts a file's heights on the site that's showing, whether that's made up or your own. Slopes, earth and hauls are still measured against that site's survey.
+
+- The file is an ASCII grid, with a survey's header, cellsizes, extent and means. It may be as small as one cell, and its north-west corner must be exactly the site's.
+- Where any part of a cell has no data, or lies beyond the file, the design stays as it was.
+- **Locked cells never change height,** whatever the file gives them. That goes for the boundary and preserved ground as well as your own locks. The rest of the file is used, and the page says how many locked cells it would have moved. A cell that's off site stays so. Ground that's only closed takes the file's height, as it would a brush's.
+- The page says how many cells got a new height. It's one step of Undo, unless none did, and it's saved and shared between tabs as a stroke is. The sliders, locks and closures stay as they are, and no site is added.
+- A file is refused if it's badly formed, lies somewhere else, or has a cell outside the site's range of heights, even one that's locked or off site. It's also refused if another site is showing by the time that it's been read. The page says why, and nothing changes, not even Undo.
+
+A design that's downloaded, and opened on a fresh copy of its site, has the same height in every cell. Opening a design never changes the survey, or another site's work.
+
 ## Limits
 
-- A survey's file is UTF-8 or ASCII text of at most 20 MB. Its numbers are read to 18 decimal places.
-- Its boundary is between -9,800 m and 100,000 m high, so that no design can reach -9999 m, which means no data. No one value is over 1,000,000 m from sea level, and its north-west corner's coordinates are within 10¹² m of 0.
+- The file of a survey or a design is UTF-8 or ASCII text of at most 20 MB. Its numbers are read to 18 decimal places. No one value is over 1,000,000 m from sea level, and its north-west corner's coordinates are within 10¹² m of 0.
+- A survey's boundary is between -9,800 m and 100,000 m high, so that no design can reach -9999 m, which means no data.
 - Each of your own sites takes about 40 KB of the 5 MB or so that a browser gives the page.
 - Undo doesn't outlast a change of site.
 - A browser that's killed may lose the last minute's work.
