@@ -25,8 +25,11 @@ type Setting =
   | cellsize
   | nodata_value
 
+// What a file writes where it has no height.
+type NoData = number(F64) | nan
+
 // `spacing` is the cellsize, in meters.
-data Header { across: Int, down: Int, spacing: Int, corner: Corner, no_data: F64 }
+data Header { across: Int, down: Int, spacing: Int, corner: Corner, no_data: NoData }
 
 // The designed heights, on a grid that covers the whole map.
 pub fn write(design: Design, datum: Datum, corner: Corner) -> Text {
@@ -103,10 +106,9 @@ fn Header.new(settings: Map<Setting, Word>) -> Header {
   y = given(settings, if is_centered { :yllcenter } else { :yllcorner })
   inset: i128 = if is_centered { size / 2 } else { 0 }
   corner = Corner { west: x.coordinate(-inset), north: y.coordinate(size * down - inset) }
-  no_data = if settings.get(:nodata_value) is some(word) {
-    word.float()
-  } else {
-    F64(usual_no_data)
+  no_data: NoData = match settings.get(:nodata_value) {
+    some(word) => if word.is_nan() { :nan } else { :number(word.float()) }
+    none => :number(F64(usual_no_data))
   }
 
   Header { across, down, spacing, corner, no_data }
@@ -161,6 +163,8 @@ fn Word.refused(self, fault: Str) -> Refusal {
   Refusal { reason: "On line {@line} it has “{shown}”, which {fault}." }
 }
 
+fn Word.is_nan(self) -> Bool { @text.equals_no_case_ascii("nan") }
+
 fn Word.float(self) -> F64 { @text.to_float() else fail @refused("isn't a number") }
 
 fn Word.length(self) -> i128 {
@@ -178,8 +182,9 @@ fn Word.coordinate(self, offset: i128) -> Coordinate {
   Coordinate.of(@length() + offset) else fail @refused("is too far away to be on a map")
 }
 
-fn Word.height(self, no_data: F64) -> i128? {
-  if @float() == no_data { return none }
+fn Word.height(self, no_data: NoData) -> i128? {
+  if no_data == :nan and @is_nan() { return none }
+  if no_data == :number(@float()) { return none }
   if exact.read(@text) is some(length) and length.abs() <= meter * furthest_meters { return length }
   fail @refused("is too far from sea level to be a height, and isn't its NODATA_value")
 }

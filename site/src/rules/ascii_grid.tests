@@ -40,6 +40,32 @@ test "no data is a number, however it's written, and is -9999 only if the header
   expect reason_for(zeros.replace("254", "-9999")).contains("more than 100 m apart")
 }
 
+test "nan is no data, in any case of letters, where the header says so" {
+  (declared, value) = (each("nan", "NaN", "NAN"), each("nan", "NaN", "nAN"))
+  file = tip.replace("cellsize 10\n250", "cellsize 10\nNODATA_value {declared}\n{value}")
+  levels = levels_in(file.replace("249.10 250", "249.10 {value}"))
+  expect levels[0] is none and levels[cell_at(4, 2)] is none
+  expect levels.count(it => it is not none) == 18
+}
+
+test "nan is refused anywhere else, and leaves no other word meaning no data" {
+  (declared, from, to, reason) = each(
+    ("-9999", "254", "NaN", "On line 7 it has “NaN”, which isn't a number."),
+    ("nan", "305000", "nan", "On line 3 it has “nan”, which isn't a number."),
+    ("nan", "254", "nano", "On line 7 it has “nano”, which isn't a number."),
+    ("nan", "254", "inf", "On line 7 it has “inf”, which isn't a number."),
+    ("inf", "254", "inf", "On line 5 it has “inf”, which isn't a number."),
+    (
+      "nan",
+      "254",
+      "-9999",
+      "Its cells are more than 100 m apart in height, from -9999.00 m to 250.00 m.",
+    ),
+  )
+  file = tip.replace("cellsize 10", "cellsize 10 NODATA_value {declared}")
+  expect reason_for(file.replace(from, to)) == reason
+}
+
 test "half a centimeter rounds away from sea level, and less doesn't" {
   (value, level) =
     each(("1.005", 1_01), ("-1.005", -1_01), ("1.00499999999999", 1_00), ("-0.004", 0))

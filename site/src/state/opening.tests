@@ -1,5 +1,5 @@
 import test_tabs { BrowserTab, css, open_tab, wait }
-import ../planner { change_at, open_survey, own_site, paint, site_shown, text_of }
+import ../planner { change_at, open_survey, own_site, paint, point, site_shown, text_of }
 import ../rules/surveys { cone, grid_file, notched, tip }
 
 with test_tabs
@@ -76,6 +76,17 @@ test "each refusal has its own reason, and changes nothing" {
   expect change_at(tab, 9, 9) == "Unchanged"
   open_survey(tab, "tip.asc", tip.replace("254", "349.10"))
   expect site_shown(tab) == "tip" and tab.count(css(".notice")) == 0
+}
+
+test "a survey's nan is off site if its header says so, and is refused if not" {
+  file = (tip.strip_suffix("250") else "") + "NaN"
+  tab = own_site("tip.asc", file)
+  expect text_of(tab, "[role=alert]")
+    == "tip.asc wasn't opened. On line 9 it has “NaN”, which isn't a number."
+
+  open_survey(tab, "tip.asc", file.replace("cellsize 10", "cellsize 10\nNODATA_value nan"))
+  point(tab, 4, 3)
+  expect site_shown(tab) == "tip" and text_of(tab, ".readout") == "B1 · Off site"
 }
 
 test "a file that isn't text is refused, and the reason can be dismissed" {
