@@ -1,8 +1,11 @@
 // The ASCII grid (.asc) that mapping programs exchange.
 import unicode
-import ./design { Design }
+import ./design { Design, max_height }
 import ./exact { centimeter, meter }
 import ./grid { Cell, cell_at, cell_count, cell_meters, columns, rows }
+import ./overlay { Misfit, Overlay }
+import ./places { Place }
+import ./schedule { square_of }
 import ./survey {
   Coordinate, Corner, Datum, Survey, Unfit, highest_boundary, lowest_boundary, true_height,
 }
@@ -56,6 +59,16 @@ pub proof fn is_never_no_data(design: Design, datum: Datum, cell: Cell) {
 }
 
 pub fn read(text: Str) -> Survey fails Refusal {
+  (levels, corner) = read_levels(text)
+  Survey(levels, corner) catch unfit { fail Refusal { reason: explained(unfit) } }
+}
+
+pub fn read_design(text: Str, site: Place) -> Overlay fails Refusal {
+  (levels, corner) = read_levels(text)
+  Overlay(levels, corner, site) catch misfit { fail Refusal { reason: explained_on(site, misfit) } }
+}
+
+fn read_levels(text: Str) -> (List<Int?>, Corner) {
   unix_text = text.replace("\r\n", "\n").replace("\r", "\n")
   var words = List<Word>()
   for index, line in unix_text.lines() {
@@ -66,8 +79,7 @@ pub fn read(text: Str) -> Survey fails Refusal {
 
   settings = settings_in(words)
   header = Header(settings)
-  levels = header.levels(words[settings.size * 2..])
-  Survey(levels, header.corner) catch unfit { fail Refusal { reason: explained(unfit) } }
+  (header.levels(words[settings.size * 2..]), header.corner)
 }
 
 // The header ends at the first number that has no name before it.
@@ -197,3 +209,16 @@ fn explained(unfit: Unfit) -> Text {
     :boundary_out_of_range => "Its boundary isn't between {(lowest_boundary / 100).with_commas()} m and {(highest_boundary / 100).with_commas()} m high."
   }
 }
+
+fn explained_on(site: Place, misfit: Misfit) -> Text {
+  match misfit {
+    :elsewhere(corner) => "It lies somewhere else. Its north-west corner is at {position(corner)}, and this site's is at {position(site.corner())}."
+    :out_of_range(cell, level) => {
+      lowest = exact.centimeters_text(site.datum())
+      highest = exact.centimeters_text(site.datum() + max_height)
+      "It has a cell at {exact.centimeters_text(level)} m in square {square_of(cell).name()}, and this site's heights go from {lowest} m to {highest} m."
+    }
+  }
+}
+
+fn position(corner: Corner) -> Text { "({exact.text(corner.west)}, {exact.text(corner.north)})" }

@@ -11,6 +11,22 @@ pub const tip = """
   250 250 250 250 250
   """
 
+// A design for the tip, with its bump halved and its hollow filled.
+pub fn leveled() -> Text { tip.replace("254", "252").replace("249.10", "250") }
+
+// A design at a finer cellsize, which has heights only for the tip's (1, 1).
+pub const patch = """
+  ncols 4
+  nrows 4
+  xllcenter 305002.5
+  yllcenter 201022.5
+  cellsize 5
+  -9999 -9999 -9999 -9999
+  -9999 -9999 -9999 -9999
+  -9999 -9999 251 251
+  -9999 -9999 252 252.04
+  """
+
 // `value` is given a column and a row of the file.
 pub fn grid_file(across: Int, down: Int, cellsize: Int, value: fn(Int, Int) -> Text) -> Text {
   header = "ncols {across}\nnrows {down}\nxllcorner 0\nyllcorner 0\ncellsize {cellsize}\n"

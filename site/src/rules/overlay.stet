@@ -1,0 +1,72 @@
+// Heights from a file, to be laid over the design on a site.
+import ./design { Design, Height, Plot, max_height }
+import ./grid { Cell, cell_count }
+import ./places { Place }
+import ./survey { Corner, true_height }
+
+// A cell is none if the file has no height for it.
+pub type Overlay { pub readonly heights: List<Height?> } where heights.size == cell_count
+
+pub type Misfit = elsewhere(Corner) | out_of_range(cell: Cell, level: Int)
+
+// `levels` has each cell's true height, or none.
+pub fn Overlay.new(levels: [Int?], corner: Corner, site: Place) -> Overlay {
+  require levels.size == cell_count
+  spec is_in_range = every level in levels {
+    if level is some(it) { site.datum() <= it <= site.datum() + 100_00 }
+  }
+
+  claim succeeds == (corner == site.corner() and is_in_range)
+  claim if succeeds {
+    every cell: Cell {
+      match levels[cell] {
+        some(level) => result.heights[cell] is some(height) and site.datum() + height == level
+        none => result.heights[cell] is none
+      }
+    }
+  }
+
+  if corner != site.corner() { fail Misfit.elsewhere(corner) }
+
+  datum = site.datum()
+  var heights = List<Height?>()
+  for cell, found in levels {
+    if found is some(level) and not datum <= level <= datum + max_height {
+      fail Misfit.out_of_range(cell, level)
+    }
+
+    heights.push(if found is some(level) { level - datum } else { none })
+  }
+
+  Overlay { heights }
+}
+
+// How many cells got a new height, and how many more would have if they weren't locked.
+pub data Tally { changed: Int, held: Int }
+
+pub fn Overlay.lay_on(self, edit design: Design) -> Tally {
+  spec before = old design.plots
+  claim every cell, was in before {
+    design.plots[cell].height
+      == if was.is_locked { was.height } else { @heights[cell] else was.height }
+  }
+
+  claim result.changed
+    == range_list(0, cell_count).count(cell => design.plots[cell].height != before[cell].height)
+
+  // Whatever the file says, the survey and the planner's marks stay, and no locked cell moves.
+  claim every cell, was in before { design.plots[cell].is_reshaped_from(was) }
+  claim every cell, was in before {
+    if was.is_locked or not was.is_on_site() { design.plots[cell] == was }
+  }
+
+  var tally = Tally { changed: 0, held: 0 }
+  wanted = List.filled_by(cell_count, cell => @heights[cell] else design.plots[cell].height)
+  for cell, plot in design.plots {
+    if wanted[cell] == plot.height or not plot.is_on_site() { continue }
+    if plot.is_locked { tally.held += 1 } else { tally.changed += 1 }
+  }
+
+  design.reshape(wanted)
+  tally
+}
