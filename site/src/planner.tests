@@ -79,8 +79,16 @@ pub fn marked(tab: BrowserTab, region: Str) -> List<Cell> {
 
 pub fn open_survey(tab: BrowserTab, name: Str, text: Str) {
   tab.add_file(name, "text/plain", text.bytes)
-  tab.type(css("input[type=file]"), name)
+  tab.type(css(".masthead > input[type=file]"), name)
   wait(1s)
+}
+
+// Returns what the page says of the file.
+pub fn open_design_file(tab: BrowserTab, name: Str, text: Str) -> Text {
+  tab.add_file(name, "text/plain", text.bytes)
+  tab.type(css(".actions input[type=file]"), name)
+  wait(1s)
+  text_of(tab, "[role=alert]")
 }
 
 // Opens the page with a brush that's 10 m wide, and then opens this survey.

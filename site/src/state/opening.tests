@@ -1,6 +1,8 @@
 import test_tabs { BrowserTab, css, open_tab, wait }
-import ../planner { change_at, open_survey, own_site, paint, point, site_shown, text_of }
-import ../rules/surveys { cone, grid_file, notched, tip }
+import ../planner {
+  change_at, open_design_file, open_survey, own_site, paint, point, site_shown, text_of,
+}
+import ../rules/surveys { cone, grid_file, leveled, notched, patch, tip }
 
 with test_tabs
 
@@ -92,7 +94,7 @@ test "a survey's nan is off site if its header says so, and is refused if not" {
 test "a file that isn't text is refused, and the reason can be dismissed" {
   tab = open_tab("/")
   tab.add_file("tip.tif", "image/tiff", [0x49, 0x49, 0x2a, 0xff, 0xfe])
-  tab.type(css("input[type=file]"), "tip.tif")
+  tab.type(css(".masthead > input[type=file]"), "tip.tif")
   wait(1s)
   expect tab.has_text(css(".notice"), "couldn't be read as text")
   tab.click("Dismiss")
@@ -133,4 +135,120 @@ test "the largest survey can be finished, and stays so through a reload" {
     expect text_of(tab, ".report .badge") == "None too steep | Balanced to within 1%"
     tab.reload()
   }
+}
+
+fn figures_at(tab: BrowserTab, column: Int, row: Int) -> Text {
+  point(tab, column, row)
+  text_of(tab, "#height, #change")
+}
+
+test "a design's hauls are measured against the survey, in every tab and after a reload" {
+  set_time_limit(120s)
+  (tab, second) = (own_site("tip.asc", tip), open_tab("/"))
+  expect open_design_file(tab, "level.asc", leveled()) == "level.asc changed 2 cells."
+  for _ in 0..2 {
+    for it in [tab, second] {
+      expect figures_at(it, 1, 1) == "Height 252.00 m | Cut 2.00 m"
+      expect text_of(it, "#slopes .badge, .surplus .amount, #summary")
+        == "None too steep | 90 m³ | 90 m³ is hauled 24 m on average."
+      expect site_shown(it) == "tip" and it.count(css(".masthead option")) == 4
+    }
+
+    tab.reload()
+    wait(1s)
+  }
+}
+
+test "a design is one step of Undo, unless it changes no cell" {
+  tab = own_site("tip.asc", tip)
+  expect open_design_file(tab, "level.asc", leveled()) == "level.asc changed 2 cells."
+  expect open_design_file(tab, "level.asc", leveled()) == "level.asc changed no cells."
+  tab.click("Undo")
+  wait(1s)
+  expect text_of(tab, ".report .badge") == "9 cells too steep | Nothing moved yet"
+  expect open_design_file(tab, "tip.asc", tip) == "tip.asc changed no cells."
+  expect tab.is_disabled("Undo")
+  tab.click("Redo")
+  expect figures_at(tab, 1, 1) == "Height 252.00 m | Cut 2.00 m"
+}
+
+test "a patch leaves the rest of the design as it was" {
+  tab = own_site("tip.asc", tip)
+  paint(tab, "Raise", [(2, 1)])
+  expect open_design_file(tab, "patch.asc", patch) == "patch.asc changed 1 cell."
+  expect figures_at(tab, 1, 1) == "Height 251.51 m | Cut 2.49 m"
+  expect figures_at(tab, 2, 1) == "Height 251.00 m | Fill 1.00 m"
+  expect text_of(tab, ".surplus .amount, #summary") == "124 m³ | 100 m³ is hauled 10 m on average."
+}
+
+test "so does a design's nan, if its header says that's no data" {
+  tab = own_site("tip.asc", tip)
+  file = leveled().replace("252", "nan")
+  expect open_design_file(tab, "level.asc", file)
+    == "level.asc wasn't opened. On line 7 it has “nan”, which isn't a number."
+
+  declared = file.replace("cellsize 10", "cellsize 10\nNODATA_value nan")
+  expect open_design_file(tab, "level.asc", declared) == "level.asc changed 1 cell."
+  expect figures_at(tab, 1, 1) == "Height 254.00 m | Unchanged"
+}
+
+test "a design that's refused has its own reason, and changes nothing, not even Undo" {
+  set_time_limit(120s)
+  tab = own_site("tip.asc", tip)
+  for column in [2, 3] { paint(tab, "Raise", [(column, 1)]) }
+  tab.click("Undo")
+  before = all_stored(tab)
+  files: List<(Text, Text)> = [
+    (leveled().replace("305000", "305010"), "It lies somewhere else."),
+    (leveled().replace("252", "301.56"), "It has a cell at 301.56 m in square A1"),
+    (leveled().strip_suffix(" 250") else "", "It has too few heights"),
+    (leveled() + " ".repeat(20_000_000), "It's over 20 MB"),
+  ]
+  for (text, reason) in files {
+    expect open_design_file(tab, "level.asc", text).starts_with("level.asc wasn't opened. {reason}")
+    expect all_stored(tab) == before and tab.is_enabled("Redo")
+    expect change_at(tab, 1, 1) == "Unchanged" and change_at(tab, 2, 1) == "Fill 1.00 m"
+  }
+
+  tab.click("Undo")
+  expect change_at(tab, 2, 1) == "Unchanged" and tab.is_disabled("Undo")
+  expect open_design_file(tab, "level.asc", leveled().replace("252", "301.55"))
+    == "level.asc changed 2 cells."
+  expect figures_at(tab, 1, 1) == "Height 301.55 m | Fill 47.55 m"
+}
+
+test "a finished design opens on its site after starting again, and downloads the same" {
+  set_time_limit(120s)
+  tab = open_tab("/")
+  for button in ["Ease slopes", "Balance earth"] { tab.click(button) }
+  wait(1s)
+  for button in ["Download design", "Download CSV", "Start again", "Clear my work"] {
+    tab.click(button)
+  }
+
+  file = tab.downloads()[0]
+  expect open_design_file(tab, file.name, file.text()).ends_with(" cells.")
+  expect text_of(tab, ".report .badge") == "None too steep | Balanced to within 1%"
+  for button in ["Download design", "Download CSV"] { tab.click(button) }
+  expect tab.downloads()[2..] == tab.downloads()[..2]
+}
+
+test "a design moves no locked cell, and leaves the marks and the sliders as they are" {
+  set_time_limit(120s)
+  tab = own_site("tip.asc", tip)
+  for tool in ["Lower", "Lock"] { paint(tab, tool, [(1, 1)]) }
+  paint(tab, "Close", [(3, 2)])
+  tab.type("Steepest allowed", "2")
+  tab.type("Lost in compaction", "22")
+  expect open_design_file(tab, "level.asc", leveled())
+    == "level.asc changed 1 cell. 1 locked cell kept its height."
+  expect open_design_file(tab, "edge.asc", leveled().replace("\n250 252", "\n251 252"))
+    == "edge.asc changed no cells. 2 locked cells kept their heights."
+
+  tab.reload()
+  expect figures_at(tab, 0, 1) == "Height 250.00 m | Unchanged"
+  expect figures_at(tab, 1, 1) == "Height 253.00 m | Cut 1.00 m"
+    and tab.has_text(css(".readout"), "Locked")
+  expect change_at(tab, 3, 2) == "Fill 0.90 m" and tab.has_text(css(".readout"), "Closed")
+  expect tab.value("Steepest allowed") == "2" and tab.value("Lost in compaction") == "22"
 }

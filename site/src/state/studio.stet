@@ -8,6 +8,7 @@ import ../rules/easing
 import ../rules/design { Design }
 import ../rules/earthworks { Compaction }
 import ../rules/grid { Cell }
+import ../rules/overlay { Overlay, Tally }
 import ../rules/places { OwnKey, Place }
 import ../rules/saved { Saved, Scheme, salvage }
 import ../rules/sites { Site }
@@ -33,7 +34,7 @@ pub var history = History<Design>.new(max_steps: 100)
 // While a stroke is being painted, this is the design as it was when the stroke began.
 var before_stroke: Design? = none
 
-// Why a file was refused, or why the site has changed by itself.
+// What became of a file, or why the site has changed by itself.
 pub var notice: Text? = none
 
 pub live lost_work = @slot.value.lost
@@ -118,7 +119,8 @@ fn change_slot<R: Owned>(make: pure fn(edit Saved) -> R) -> R {
   })
 }
 
-fn save() {
+// Returns false if the change had to give way to another tab's.
+fn save() -> ignorable Bool {
   (shown, base) = (@site, @known)
   finished = Scheme(@before_stroke else @design, @limit, @compaction)
   is_kept = match shown {
@@ -140,6 +142,8 @@ fn save() {
   } else if @slot.has_failed {
     change_slot(_ => {})
   }
+
+  is_kept
 }
 
 // The first dab begins a stroke.
@@ -185,11 +189,17 @@ pub fn balance() {
   change(it => balancing.balance(edit it, @compaction, @limit))
 }
 
-fn change(make: fn(edit Design)) {
+// It's none if the change wasn't kept, and then the planner has been told why.
+pub fn lay(overlay: Overlay) -> Tally? {
+  var tally: Tally? = none
+  if change(it => tally = overlay.lay_on(edit it)) { tally } else { none }
+}
+
+fn change(make: fn(edit Design)) -> ignorable Bool {
   // Saving a stroke may show that its site has gone, and the change wasn't meant for another.
   meant_for = @site
   end_stroke()
-  if @site != meant_for { return }
+  if @site != meant_for { return false }
   @history.change(edit @design, make)
   save()
 }

@@ -48,6 +48,14 @@ pub view Masthead() {
       <button class="ghost" on.click={download_design()}>
         <Icon name={icons.download}/>"Download design"
       </button>
+      <uploads.FileButton
+        class="ghost"
+        accept=".asc,.txt"
+        multiple={false}
+        on.files={for file in value { opening.open_design(file, studio.site) }}
+      >
+        <Icon name={icons.folder_open}/>"Open design"
+      </uploads.FileButton>
       <button class="ghost" on.click={@shows_help = true}>"Help"</button>
     </div>
     <Notices/>
