@@ -28,7 +28,8 @@ body { background: var(--desk) }
   h1 { margin: 0; font-size: 21px }
   select { width: auto; max-width: 11rem }
   p { flex: 1 1 13rem; margin: 0; line-height: 1.2 }
-  .actions { margin-inline-start: auto }
+  .actions { margin-inline-start: auto; column-gap: 0 }
+  .actions button { padding-inline: 8px }
   .notice { display: flex; flex-basis: 100%; align-items: center; gap: 12px; font-weight: 600 }
   .notice span { overflow-wrap: anywhere }
 }

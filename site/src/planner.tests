@@ -5,6 +5,7 @@ import ./rules/design { Design }
 import ./rules/grid { Cell, cell_at }
 import ./rules/saved { Saved, Scheme }
 import ./rules/sites { Site }
+import ./rules/surveys { one_height }
 
 pub fn point(tab: BrowserTab, column: Int, row: Int) {
   cell = tab.bounding_box(css(".board")).width / 48.0
@@ -22,7 +23,7 @@ pub fn paint(tab: BrowserTab, tool: Str, cells: [(Int, Int)]) {
   tab.pointer_up()
 }
 
-pub type Change = stroke | undo | redo | limit | compaction | ease | balance | start_again
+pub type Change = stroke | undo | redo | limit | compaction | ease | balance | start_again | open_design
 
 pub fn make_change(tab: BrowserTab, kind: Change) {
   match kind {
@@ -37,6 +38,7 @@ pub fn make_change(tab: BrowserTab, kind: Change) {
       tab.click("Start again")
       tab.click("Clear my work")
     }
+    :open_design => _ = open_design_file(tab, "spot.asc", one_height(15, 13, 50))
   }
 }
 

@@ -1,7 +1,7 @@
 // Long, mixed sessions on the page, beside a plain model of what each step should leave.
 import random
 import test_tabs { BrowserTab, css, open_tab, wait }
-import ./planner { point, saved_scheme, text_of }
+import ./planner { open_design_file, point, saved_scheme, text_of }
 import ./rules/balancing { balance }
 import ./rules/brush { Brush, Tool }
 import ./rules/design { Design }
@@ -9,6 +9,7 @@ import ./rules/easing { ease }
 import ./rules/grid { cell_at }
 import ./rules/saved { Scheme }
 import ./rules/sites { Site }
+import ./rules/surveys { one_height }
 
 // All the strokes are on three cells, so that they often meet. They're steep on every site.
 const row = 18
@@ -26,6 +27,7 @@ type Step =
   | ease
   | balance
   | start_again
+  | open_design(column: Int, meters: Int)
 
 fn random_steps(seed: u64, count: Size) -> List<Step> {
   var dice = random.new(seed), steps = List<Step>()
@@ -87,6 +89,8 @@ fn take_step(tab: BrowserTab, step: Step, site: Site) {
       tab.click("Start again")
       tab.click("Clear my work")
     }
+    :open_design(column, meters) =>
+      _ = open_design_file(tab, "spot.asc", one_height(column, row, meters))
   }
 
   // Toasts would cover the controls.
@@ -129,6 +133,11 @@ fn Model.take_step(edit self, step: Step) {
     :start_again => {
       survey = @site.surveyed()
       @change(it => it = copy survey)
+    }
+    :open_design(column, meters) => {
+      var heights = @design().heights()
+      heights[cell_at(column, row)] = meters * 100
+      @change(it => it.reshape(heights))
     }
   }
 }
@@ -213,8 +222,9 @@ test "a lock holds through every other kind of step, however a stroke ends" with
     :next_site,
     :next_site,
   ]
+  designs = [Step.open_design(12, 30), :open_design(12, 31), :undo, :open_design(11, 30), :redo]
   strokes = Ending.all.map(ending => Step.stroke(:raise, 11, ending))
-  play(locking[..] + near_misses + reshaping + strokes + [:next_site, :next_site])
+  play(locking[..] + near_misses + designs + reshaping + strokes + [:next_site, :next_site])
 }
 
 test "a random session keeps its locks, and shows and saves what the model has" with test_tabs {

@@ -33,6 +33,11 @@ pub fn grid_file(across: Int, down: Int, cellsize: Int, value: fn(Int, Int) -> T
   header + List.filled_by(down, y => List.filled_by(across, x => value(x, y)).join(" ")).join("\n")
 }
 
+// A design with a made-up site's corner, which has a height for only one cell.
+pub fn one_height(column: Int, row: Int, meters: Int) -> Text {
+  grid_file(48, 32, 10, (x, y) => if (x, y) == (column, row) { "{meters}" } else { "-9999" })
+}
+
 // Ground below sea level, in a file from Windows that has a gap in its first cell.
 pub fn polder() -> Text {
   no_data = "-3.4028234663852886e+38"

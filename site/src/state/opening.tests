@@ -1,8 +1,10 @@
+import json
 import test_tabs { BrowserTab, css, open_tab, wait }
 import ../planner {
-  change_at, open_design_file, open_survey, own_site, paint, point, site_shown, text_of,
+  change_at, key_of, open_design_file, open_survey, own_site, paint, point, site_shown, text_of,
 }
-import ../rules/surveys { cone, grid_file, leveled, notched, patch, tip }
+import ../rules/saved { OwnSite }
+import ../rules/surveys { cone, grid_file, leveled, notched, one_height, patch, tip }
 
 with test_tabs
 
@@ -251,4 +253,44 @@ test "a design moves no locked cell, and leaves the marks and the sliders as the
     and tab.has_text(css(".readout"), "Locked")
   expect change_at(tab, 3, 2) == "Fill 0.90 m" and tab.has_text(css(".readout"), "Closed")
   expect tab.value("Steepest allowed") == "2" and tab.value("Lost in compaction") == "22"
+}
+
+test "a design changes neither the survey nor another site, even one from the same survey" {
+  set_time_limit(120s)
+  tab = open_tab("/")
+  paint(tab, "Lower", [(9, 9)])
+  for _ in 0..2 { open_survey(tab, "tip.asc", tip) }
+  (key, before) = (key_of(tab, "tip (2)"), all_stored(tab))
+  survey = json.decode<OwnSite>(tab.stored(:local, key) else "").survey
+  expect open_design_file(tab, "level.asc", leveled()) == "level.asc changed 2 cells."
+  expect all_stored(tab).filter(it => not before.has(it)).map(it => it.0) == [key]
+  expect json.decode<OwnSite>(tab.stored(:local, key) else "").survey == survey
+
+  tab.type("Site", "Cwm Du")
+  expect open_design_file(tab, "spot.asc", one_height(9, 9, 50)) == "spot.asc changed 1 cell."
+  tab.type("Site", "Blackrigg Bing")
+  expect change_at(tab, 9, 9) == "Cut 1.00 m"
+}
+
+test "a design that gives way to another tab's work isn't said to have changed anything" {
+  tab = own_site("tip.asc", tip)
+  expect open_design_file(tab, "level.asc", patch) == "level.asc changed 1 cell."
+  theirs = tab.stored(:local, key_of(tab, "tip"))?.replace(`"limit":4`, `"limit":2`)
+  tab.store(:local, key_of(tab, "tip"), theirs, is_heard: false)
+  expect open_design_file(tab, "level.asc", leveled()) == ""
+  expect tab.has_text(css(".toast"), "Another tab") and change_at(tab, 3, 2) == "Unchanged"
+}
+
+test "a stroke that's under way outlasts a refused design, and is a step before one that opens" {
+  tab = own_site("tip.asc", tip)
+  cell = tab.bounding_box(css(".board")).width / 48.0
+  tab.finger_down(css(".board"), 2.5 * cell, 2.5 * cell)
+  expect open_design_file(tab, "level.asc", "") == "level.asc wasn't opened. It's empty."
+  expect tab.is_disabled("Undo")
+  expect open_design_file(tab, "patch.asc", patch) == "patch.asc changed 1 cell."
+  tab.cancel_touch()
+  tab.click("Undo")
+  expect change_at(tab, 1, 1) == "Unchanged" and change_at(tab, 2, 2).starts_with("Cut")
+  tab.click("Undo")
+  expect change_at(tab, 2, 2) == "Unchanged" and tab.is_disabled("Undo")
 }

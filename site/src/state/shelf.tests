@@ -69,12 +69,14 @@ test "removing a site asks first, moves every tab off it, and spares the other s
 
 test "no change in a tab that missed a removal brings the site back, or lands on another" {
   set_time_limit(180s)
-  tab = own_site("tip.asc", notched(5).replace("300\n", "310\n"))
+
+  // Its corner and its heights are such that a design for it would fit Blackrigg Bing too.
+  tab = own_site("tip.asc", notched(5).replace("300\n", "50\n").replace("300", "40"))
   for column in [5, 6] { paint(tab, "Lower", [(column, 26)]) }
   tab.click("Undo")
   before = tab.stored(:local, "regrading")
   tab.store(:local, key_of(tab, "tip"), none, is_heard: false)
-  make_change(tab, Change.all[each(0..8)])
+  make_change(tab, Change.all[each(0..9)])
   expect tab.stored_keys(:local) == ["regrading"] and tab.stored(:local, "regrading") == before
   expect site_shown(tab) == "Blackrigg Bing" and text_of(tab, "[role=alert]") == removed
 }

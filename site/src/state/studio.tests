@@ -92,7 +92,7 @@ fn expect_no_work_lost(site: Site) {
   for column in [5, 6] { paint(tab, "Lower", [(column, 26)]) }
   tab.click("Undo")
   (ours, theirs) = (saved_scheme(tab, :blackrigg), lock_unheard(tab, site))
-  make_change(tab, Change.all[each(0..8)])
+  make_change(tab, Change.all[each(0..9)])
   expect saved_scheme(tab, site) == theirs
 
   // A change gives way only to work on its own site, and then the planner is told.

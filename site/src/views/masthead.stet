@@ -48,13 +48,15 @@ pub view Masthead() {
       <button class="ghost" on.click={download_design()}>
         <Icon name={icons.download}/>"Download design"
       </button>
+      // The key drops a choice of file that's under way if its site goes.
       <uploads.FileButton
+        key={studio.site.id()}
         class="ghost"
         accept=".asc,.txt"
         multiple={false}
         on.files={for file in value { opening.open_design(file, studio.site) }}
       >
-        <Icon name={icons.folder_open}/>"Open design"
+        "Open design"
       </uploads.FileButton>
       <button class="ghost" on.click={@shows_help = true}>"Help"</button>
     </div>

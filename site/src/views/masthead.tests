@@ -1,4 +1,4 @@
-import test_tabs { open_tab }
+import test_tabs { css, open_tab }
 import ../planner { paint }
 
 with test_tabs
@@ -14,4 +14,12 @@ test "a made-up site's design downloads with its south-west corner at 0, 0" {
 
   meters = F64(Site.cwm_du.surveyed().plots[13 * 48 + 15].surveyed) / 100.0
   expect file.text().lines()[6 + 13].split(' ').list()[15] == (meters + 1.0).to_fixed(2)
+}
+
+test "the buttons stay on the title's line in a window that's 1280 pixels wide" {
+  tab = open_tab("/")
+  for site in Site.all {
+    tab.type("Site", site.title)
+    expect tab.bounding_box(css(".masthead")).height < 55.0
+  }
 }
