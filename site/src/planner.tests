@@ -23,7 +23,16 @@ pub fn paint(tab: BrowserTab, tool: Str, cells: [(Int, Int)]) {
   tab.pointer_up()
 }
 
-pub type Change = stroke | undo | redo | limit | compaction | ease | balance | start_again | open_design
+pub type Change =
+  | stroke
+  | undo
+  | redo
+  | limit
+  | compaction
+  | ease
+  | balance
+  | start_again
+  | open_design
 
 pub fn make_change(tab: BrowserTab, kind: Change) {
   match kind {

@@ -63,10 +63,35 @@ pub fn Overlay.lay_on(self, edit design: Design) -> Tally {
   var tally = Tally { changed: 0, held: 0 }
   wanted = List.filled_by(cell_count, cell => @heights[cell] else design.plots[cell].height)
   for cell, plot in design.plots {
+    invariant tally.changed == range_list(0, cell)
+      .count(it => not before[it].is_locked and wanted[it] != before[it].height)
+
     if wanted[cell] == plot.height or not plot.is_on_site() { continue }
     if plot.is_locked { tally.held += 1 } else { tally.changed += 1 }
   }
 
   design.reshape(wanted)
   tally
+}
+
+// Any design's true heights fit its site, and give a fresh copy the same height in every cell.
+pub proof fn comes_back(design: Design, site: Place, levels: [Int?]) {
+  require levels.size == cell_count
+  require every cell, level in levels { level == true_height(design, site.datum(), cell) }
+  require every cell, found in site.surveyed().plots {
+    design.plots[cell].cover == found.cover and design.plots[cell].surveyed == found.surveyed
+  }
+
+  claim on_fresh_copy(levels, site) is some(opened)
+    and every cell, plot in opened.plots { plot.height == design.plots[cell].height }
+}
+
+// It's none if the levels are refused.
+spec fn on_fresh_copy(levels: [Int?], site: Place) -> Design? {
+  require levels.size == cell_count
+
+  overlay = Overlay(levels, site.corner(), site) catch _ { return none }
+  var fresh = site.surveyed()
+  _ = overlay.lay_on(edit fresh)
+  fresh
 }
