@@ -76,12 +76,13 @@ The brief left these open.
 
 - **Every unit dug is placed or is surplus, and every unit of fill has a source or is a shortage.** That holds at each cell of every plan (`plan.stet`), and the amounts are the design's cut, less compaction, and its fill (`earthworks.stet`).
 - **All of it is listed.** For each map square, the lines that go to the table and the CSV add up to what's dug there and to what's needed there, and the volume hauled between any two squares, the surplus and the shortage are the plan's (`listing.stet`). Their distances, which square a cell is in, and turning the lines into rows and text are only tested.
-- **Locked cells never change height** in a dab of any brush, an easing or a balancing, and of those only Unlock takes off a lock, and only Reopen a closure. In every design, the boundary and preserved ground are at their surveyed heights, and the boundary includes each neighbor of a cell that's off site (`design.stet`). A design comes back from the record that's saved with the same heights, locks and closures, and replacing a site's record is refused unless the new one was made from it (`saved.stet`). Which cells are neighbors or on the map's edge, storing that record, which one a change was made from, Escape, Undo and Redo are only tested.
+- **Locked cells never change height** in a dab of any brush, an easing, a balancing or an opened design, and of those only Unlock takes off a lock, and only Reopen a closure. In every design, the boundary and preserved ground are at their surveyed heights, and the boundary includes each neighbor of a cell that's off site (`design.stet`). A design comes back from the record that's saved with the same heights, locks and closures, and replacing a site's record is refused unless the new one was made from it (`saved.stet`). Which cells are neighbors or on the map's edge, storing that record, which one a change was made from, Escape, Undo and Redo are only tested.
 - **Neither Ease slopes nor Balance earth adds cut or fill to closed ground.** Easing leaves each closed cell as it was (`easing.stet`), and balancing leaves it between the height that it had and the survey's (`balancing.stet`).
 - **Each cell that easing moves was too steep, or is joined to one that was by other cells that it moves** (`easing.stet`). Its last step drops any change that isn't. Which cells are too steep and which touch, and how far a slump spreads, are only tested.
 - **Hauls never cross closed ground.** Each route goes from neighbor to neighbor, and has no closed cell in it (`plan.stet`). Gathering hauls by map square makes up no other routes, and each line's routes add up to its volume (`schedule.stet`). Which cells are neighbors, the rule about corners, and drawing the arrows are only tested.
 - **Nothing is dug, placed or hauled off site,** in any plan for any design (`plan.stet`).
 - **A survey that's accepted keeps each cell's true height, and which cells are off site,** and a design on it has 50 m each way from the midpoint (`survey.stet`). No height that can be designed is -9999 m (`ascii_grid.stet`). Reading and writing the file, which values go to a cell, and which surveys are accepted are only tested.
+- **A design's heights are accepted just when its corner is the site's and every cell is in range.** Each unlocked cell that it has a height for then takes that height, and the count of changed cells is right. Nothing else about any cell changes, so neither does the survey. **Any design's true heights are accepted on a fresh copy of its site, and give the same height in every cell** (`overlay.stet`). Writing and reading the file, the count of locked cells, and which site it goes to are only tested.
 - **A new site's name isn't one of those it was checked against** (`places.stet`), and removing a site writes only to the key that's made for it (`shelf.stet`). Finding the names in use, and that no two sites share a key, are only tested.
 
 ## What's checked on every run
@@ -92,8 +93,9 @@ The brief left these open.
 
 - The solver passes its check and agrees with the one in Stet's graph library, on generated designs up to whole sites with long fences and cut-off areas. That one isn't used by the page, since it doesn't give its prices.
 - The table, the CSV and the arrows show all of a whole site's plan, and no arrow is drawn over closed ground. The table keeps its order through each kind of change.
-- Locks hold through mixed sessions of strokes, Escape, Undo, Redo, changes of site and reloads, in which the page shows and saves what a plain model has (`session.tests`). Each kind of change survives a reload, and two tabs share their work. No change writes over a save that its tab missed, though the browser can't keep apart two that are milliseconds from each other.
+- Locks hold through mixed sessions of strokes, opened designs, Escape, Undo, Redo, changes of site and reloads, in which the page shows and saves what a plain model has (`session.tests`). Each kind of change survives a reload, and two tabs share their work. No change writes over a save that its tab missed, though the browser can't keep apart two that are milliseconds from each other.
 - A design that's downloaded and opened as a survey has the same heights at the same place, even at the limits. Each cell has what a plain average of its square meters gives, and each fault in a file has its own reason.
+- A downloaded file, opened as a design on a fresh copy of its site, gives the same design, even at the limits. An opened design is one step of Undo, is saved and shared, and leaves the sliders and other sites' work alone. A refused one changes nothing. That a file can't land on a site that took its own site's place, while it was being chosen or read, was only tried by hand.
 - Opening, refusing or removing a survey leaves other sites' work alone. No kind of change brings a removed site back or lands on the next one, even in a tab that missed the removal. A damaged site costs only itself, and earlier saves still open.
 - No slope to a cell that's off site counts, and smoothing, easing, balancing and the drawings take no height from one.
 - While there's no plan, as during a stroke, the ledger has the surplus and shortage that the plan will.

@@ -23,3 +23,9 @@ test "the buttons stay on the title's line in a window that's 1280 pixels wide" 
     expect tab.bounding_box(css(".masthead")).height < 55.0
   }
 }
+
+test "Help tells of Open design" {
+  tab = open_tab("/")
+  tab.click("Help")
+  expect tab.has_text(css("dialog"), "Open design puts such a file's heights on the site")
+}
