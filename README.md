@@ -74,16 +74,21 @@ The brief left these open.
 
 ## What's proved
 
-- **Every unit dug is placed or is surplus, and every unit of fill has a source or is a shortage.** That holds at each cell of every plan (`plan.stet`), and the amounts are the design's cut, less compaction, and its fill (`earthworks.stet`).
-- **All of it is listed.** For each map square, the lines that go to the table and the CSV add up to what's dug there and to what's needed there, and the volume hauled between any two squares, the surplus and the shortage are the plan's (`listing.stet`). Their distances, which square a cell is in, and turning the lines into rows and text are only tested.
-- **Locked cells never change height** in a dab of any brush, an easing, a balancing or an opened design, and of those only Unlock takes off a lock, and only Reopen a closure. In every design, the boundary and preserved ground are at their surveyed heights, and the boundary includes each neighbor of a cell that's off site (`design.stet`). A design comes back from the record that's saved with the same heights, locks and closures, and replacing a site's record is refused unless the new one was made from it (`saved.stet`). Which cells are neighbors or on the map's edge, storing that record, which one a change was made from, Escape, Undo and Redo are only tested.
-- **Neither Ease slopes nor Balance earth adds cut or fill to closed ground.** Easing leaves each closed cell as it was (`easing.stet`), and balancing leaves it between the height that it had and the survey's (`balancing.stet`).
-- **Each cell that easing moves was too steep, or is joined to one that was by other cells that it moves** (`easing.stet`). Its last step drops any change that isn't. Which cells are too steep and which touch, and how far a slump spreads, are only tested.
-- **Hauls never cross closed ground.** Each route goes from neighbor to neighbor, and has no closed cell in it (`plan.stet`). Gathering hauls by map square makes up no other routes, and each line's routes add up to its volume (`schedule.stet`). Which cells are neighbors, the rule about corners, and drawing the arrows are only tested.
-- **Nothing is dug, placed or hauled off site,** in any plan for any design (`plan.stet`).
-- **A survey that's accepted keeps each cell's true height, and which cells are off site,** and a design on it has 50 m each way from the midpoint (`survey.stet`). No height that can be designed is -9999 m (`ascii_grid.stet`). Reading and writing the file, which values go to a cell, and which surveys are accepted are only tested.
-- **A design's heights are accepted just when its corner is the site's and every cell is in range.** Each unlocked cell that it has a height for then takes that height, and the count of changed cells is right. Nothing else about any cell changes, so neither does the survey. **Any design's true heights are accepted on a fresh copy of its site, and give the same height in every cell** (`overlay.stet`). Writing and reading the file, the count of locked cells, and which site it goes to are only tested.
-- **A new site's name isn't one of those it was checked against** (`places.stet`), and removing a site writes only to the key that's made for it (`shelf.stet`). Finding the names in use, and that no two sites share a key, are only tested.
+These rules are proved of the calculations, in the files named. What lies around them is only tested: reading and writing files, saving in the browser, giving each change to the right site, Escape, Undo and Redo, and all that the page shows. So is the map's geometry: which cells are neighbors, which are on its edge, and which square each is in.
+
+- **Every unit dug is placed or is surplus, and every unit of fill has a source or is a shortage.** That holds at each cell. The amounts are the design's cut, less compaction, and its fill (`plan.stet`, `earthworks.stet`).
+- **All of it is listed.** For each map square, the lines for the table and the CSV add up to what's dug there and to what's needed there. Each haul, surplus and shortage has the volume that the plan gives it (`listing.stet`). The listed distances are only tested.
+- **Hauls never cross closed ground.** Each route goes from neighbor to neighbor, and has no closed cell in it. Grouping hauls by map square adds no route and loses no earth (`plan.stet`, `schedule.stet`). That a truck can't cut a closed cell's corner is only tested.
+- **Nothing is dug, placed or hauled off site** (`plan.stet`).
+- **Locked cells never change height** under a brush, Ease slopes, Balance earth or Open design. Among those, only Unlock takes off a lock, and only Reopen a closure (`brush.stet`, `easing.stet`, `balancing.stet`, `overlay.stet`). Start again is outside this rule, since it resets ground that you'd locked. That Lock and Close mark the cells under the brush is only tested.
+- **The boundary and preserved ground keep their surveyed heights** in every design. The boundary includes each neighbor of a cell that's off site (`design.stet`).
+- **Neither Ease slopes nor Balance earth adds cut or fill to closed ground.** Easing leaves a closed cell as it was, and balancing can only move it back toward the survey (`easing.stet`, `balancing.stet`).
+- **Easing only spreads from steep ground.** Each cell that it moves was too steep, or is joined to one that was by other cells that it moves (`easing.stet`). Its last step drops any other change. Which cells are too steep, how far a slump spreads, and that it makes them safe are only tested.
+- **An accepted survey keeps each cell's height, and which cells are off site.** A design on it can go 50 m each way from the midpoint, and can never reach -9999 m, which means no data (`survey.stet`, `ascii_grid.stet`). Averaging a file's values into cells, and which surveys are accepted, are only tested.
+- **Once a design's file has been read, it's accepted if its corner is the site's and every cell is in range, and otherwise refused.** Each unlocked cell takes the file's height, if it gives one, and the count of changed cells is right. The survey, locks and closures don't change (`overlay.stet`). Working out the file's corner and its cells' heights, and the count of locked cells, are only tested.
+- **Any design's heights, put on a fresh copy of its site, give the same height in every cell** (`overlay.stet`). That they survive the trip through a downloaded file is only tested.
+- **A design that's rebuilt from its saved record has the same heights, locks and closures.** A change can't replace that record if it differs from the one that the tab says it began with (`saved.stet`). That your work reaches the browser's storage, and that tabs don't lose each other's, aren't proved.
+- **A new site gets a name that isn't in use, and removing a site erases only its own entry in the browser** (`places.stet`, `shelf.stet`). Finding the names in use, and that no two sites share an entry, are only tested.
 
 ## What's checked on every run
 
