@@ -114,16 +114,68 @@ test "no change loses unheard work on another site, or is lost to it" {
   expect_no_work_lost(:cwm_du)
 }
 
+const warning = "Your changes couldn't be saved on this device."
+
 test "work that a full device refuses stays on the page, and is saved when there's room" {
   tab = open_tab("/")
   tab.set_storage_full(true)
   for column in [9, 30] { paint(tab, "Lower", [(column, 9)]) }
-  expect tab.is_visible("Your changes couldn't be saved on this device.")
+  expect tab.is_visible(warning)
   for site in ["Wheal Prosper", "Blackrigg Bing"] { tab.type("Site", site) }
   tab.set_storage_full(false)
   paint(tab, "Lower", [(9, 20)])
   tab.reload()
   for (x, y) in [(9, 20), (9, 9), (30, 9)] { expect change_at(tab, x, y) == "Cut 1.00 m" }
+}
+
+test "work that was refused is saved beside what another tab has saved since" {
+  set_time_limit(120s)
+  (tab, other) = (open_tab("/"), open_tab("/"))
+  for it in [tab, other] { it.type("Width", "0") }
+  tab.set_storage_full(true)
+  paint(tab, "Lower", [(9, 9)])
+  expect tab.is_visible(warning)
+  tab.set_storage_full(false)
+  other.type("Site", "Cwm Du")
+  paint(other, "Lower", [(9, 9)])
+  paint(tab, "Lower", [(9, 20)])
+  expect not tab.is_visible(warning)
+
+  tab.reload()
+  expect tab.value("Site") == "cwm_du" and change_at(tab, 9, 9) == "Cut 1.00 m"
+  tab.type("Site", "Blackrigg Bing")
+  for row in [9, 20] { expect change_at(tab, 9, row) == "Cut 1.00 m" }
+}
+
+test "a warning that's been dismissed comes back with the next change that's refused" {
+  tab = open_tab("/")
+  tab.set_storage_full(true)
+  for column in [9, 30] {
+    paint(tab, "Lower", [(column, 9)])
+    expect tab.is_visible(warning)
+    tab.click("Dismiss")
+    expect not tab.is_visible(warning)
+  }
+}
+
+test "work that was refused gives way to another tab's on its site, and saving goes on" {
+  set_time_limit(120s)
+  (tab, other) = (open_tab("/"), open_tab("/"))
+  tab.type("Width", "0")
+  tab.set_storage_full(true)
+  for column in [9, 30] { paint(tab, "Lower", [(column, 9)]) }
+  tab.set_storage_full(false)
+  other.type("Lost in compaction", "20")
+
+  // The planner is busy in the other tab.
+  wait(1m)
+  expect tab.count(css(".toast"), showing: "Another tab changed Blackrigg Bing") == 1
+  expect tab.value("Lost in compaction") == "20" and not tab.is_visible(warning)
+  for column in [9, 30] { expect change_at(tab, column, 9) == "Unchanged" }
+
+  paint(tab, "Lower", [(9, 20)])
+  tab.reload()
+  expect change_at(tab, 9, 20) == "Cut 1.00 m" and tab.value("Lost in compaction") == "20"
 }
 
 test "another tab's slider doesn't take away this one's Undo" {
