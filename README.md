@@ -20,6 +20,8 @@ It's written in Stet, whose pages are experimental, and has only been tried in C
 
 Your work on each site is saved in the browser, and its tabs share it. A tab that missed another's change to a site gives up its own, and says so. Help lists the keys.
 
+If the browser has no room for a change, it stays on the page, which warns you each time, even if you've dismissed the warning before. The first change after there's room saves all of the tab's work, and keeps what other tabs have saved. Choosing or removing a site counts as a change. If another tab has changed one of those sites meanwhile, this tab gives up its work on that site alone, and says so until you dismiss the message.
+
 A damaged save costs only the site that's damaged, and the page says which. A made-up site goes back to its survey, and the next change moves the damaged text to the key `regrading.unread`. A site of your own is left out of the list, and stays in the browser, with its name taken, until you discard it.
 
 **Start again** asks first. Then it takes your locks and closures off and restores the survey, even on ground that you'd locked. Redo repeats that without asking.

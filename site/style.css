@@ -32,7 +32,22 @@ body { background: var(--desk) }
   .actions button { padding-inline: 8px }
   .notice { display: flex; flex-basis: 100%; align-items: center; gap: 12px; font-weight: 600 }
   .notice span { overflow-wrap: anywhere }
+
+  /* It stays in sight when a phone has scrolled past the masthead. */
+  .notice.floating {
+    position: fixed;
+    inset: auto 16px 16px;
+    z-index: 1;
+    width: fit-content;
+    margin-inline: auto;
+    padding: 10px 16px;
+    border-radius: 10px;
+    background: var(--foreground);
+    color: var(--card);
+  }
 }
+
+.studio:has(.notice.floating) .toasts { --toasts-inset: auto 16px 84px auto }
 
 .drawings { grid-area: drawings; min-width: 0; padding: 8px 16px }
 

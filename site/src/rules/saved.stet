@@ -60,6 +60,37 @@ pub fn Saved.replace(edit self, site: Site, base: Scheme, next: Scheme) -> Bool 
   true
 }
 
+// Takes in `theirs`, which another tab has saved over `base`, the save that this one's changes were
+// made to. Returns the sites that both changed, on which this one gives up its work.
+pub fn Saved.catch_up(edit self, base: Saved, theirs: Saved) -> List<Site> {
+  claim every site: Site {
+    is_theirs = theirs.scheme_for(site) != base.scheme_for(site)
+    @scheme_for(site)
+      == if is_theirs { theirs.scheme_for(site) } else { (old self).scheme_for(site) }
+  }
+
+  // No change is dropped without being reported, and no other site is.
+  claim every site: Site {
+    ours = (old self).scheme_for(site)
+    result.has(site) == (ours != base.scheme_for(site) and ours != @scheme_for(site))
+  }
+
+  var merged = theirs, given_up = List<Site>()
+  for site in Site.all {
+    if @schemes.get(site) == base.schemes.get(site) { continue }
+    (was, ours) = (base.scheme_for(site), @scheme_for(site))
+    if ours == was or ours == theirs.scheme_for(site) { continue }
+    if not merged.replace(site, was, ours) { given_up.push(site) }
+  }
+
+  if (theirs.last_site, theirs.last_own_site) == (base.last_site, base.last_own_site) {
+    (merged.last_site, merged.last_own_site) = (@last_site, @last_own_site)
+  }
+
+  self = merged
+  given_up
+}
+
 pub fn OwnSite.replace(edit self, base: Scheme, next: Scheme) -> Bool {
   claim result == (old @scheme == base)
   claim @scheme == if result { next } else { old @scheme }

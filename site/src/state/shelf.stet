@@ -2,10 +2,10 @@
 // one can touch another.
 import json
 import page
-import widgets/toasts
 import ../rules/places { OwnKey, free_name }
 import ../rules/saved { OwnSite, Scheme }
 import ../rules/survey { Survey }
+import ./clashes
 
 pub const prefix = "regrading/site/"
 
@@ -48,12 +48,7 @@ fn stored_entries(known: Map<OwnKey, Entry>) -> Map<OwnKey, Entry> {
 pub fn read_again() {
   found = stored_entries(@entries)
   for key, entry in @entries {
-    if entry.is_unsaved and found.get(key)?.is_unsaved == false {
-      toasts.show(
-        "Another tab changed {key.name}, so your unsaved changes to it weren't kept.",
-        kind: :warning,
-      )
-    }
+    if entry.is_unsaved and found.get(key)?.is_unsaved == false { clashes.report(key.name) }
   }
 
   @entries = found
@@ -85,12 +80,13 @@ pub fn replace(key: OwnKey, base: Scheme, next: Scheme) -> Bool {
   edit site = entry.site else return false
   if not site.replace(base, next) { return false }
   entry.is_unsaved = true
-  save_changes()
   true
 }
 
 // What there's still no room for stays on the page, to be tried again.
 pub fn save_changes() {
+  if not @has_unsaved { return }
+  read_again()
   for key, edit entry in @entries {
     if not entry.is_unsaved { continue }
     text = json.encode(entry.site else continue)

@@ -170,6 +170,19 @@ test "a site can be removed from a full device, and its unsaved work doesn't bri
   expect tab.stored_keys(:local) == ["regrading"] and own_names(tab).is_empty()
 }
 
+test "removing a site to make room saves the work that was refused" {
+  tab = own_site("tip.asc", tip)
+  tab.set_storage_full(true)
+  tab.type("Site", "Cwm Du")
+  paint(tab, "Lower", [(1, 1)])
+  tab.type("Site", "tip")
+  tab.set_storage_full(false)
+  remove_shown(tab)
+  tab.reload()
+  tab.type("Site", "Cwm Du")
+  expect change_at(tab, 1, 1) == "Cut 1.00 m"
+}
+
 test "a damaged own site costs only itself, and is kept until it's discarded" {
   set_time_limit(180s)
   tab = own_site("tip.asc", tip)

@@ -10,18 +10,17 @@ import ../rules/earthworks { Compaction }
 import ../rules/grid { Cell }
 import ../rules/overlay { Overlay, Tally }
 import ../rules/places { OwnKey, Place }
-import ../rules/saved { Saved, Scheme, salvage }
+import ../rules/saved { Scheme }
 import ../rules/sites { Site }
 import ../rules/slopes { Limit, steep_cells }
+import ./drawer
 import ./shelf
 
-live slot =
-  storage.slot("regrading", Saved {}, from_text: salvage, on.outside_change: follow_save())
-
-live own_sites = storage.watch(shelf.prefix, on.outside_change: follow_own_sites())
+live made_up_sites = storage.watch(drawer.key, on.outside_change: follow_other_tabs())
+live own_sites = storage.watch(shelf.prefix, on.outside_change: follow_other_tabs())
 
 pub var site: Place =
-  find_site(@slot.value.last_own_site else "") else :made_up(@slot.value.last_site)
+  find_site(drawer.wanted.last_own_site else "") else :made_up(drawer.wanted.last_site)
 
 // The site's scheme as this tab last read or saved it.
 var known: Scheme = scheme_on(@site) else panic("the site has just been found")
@@ -37,7 +36,6 @@ var before_stroke: Design? = none
 // What became of a file, or why the site has changed by itself.
 pub var notice: Text? = none
 
-pub live lost_work = @slot.value.lost
 pub live is_painting = @before_stroke is not none
 pub live heights = @design.heights()
 pub live steep = steep_cells(@design.plots, @limit)
@@ -53,7 +51,7 @@ pub fn find_site(id: Str) -> Place? {
 // It's none if the site has gone.
 fn scheme_on(site: Place) -> Scheme? {
   match site {
-    :made_up(made_up) => @slot.value.scheme_for(made_up)
+    :made_up(made_up) => drawer.wanted.scheme_for(made_up)
     :own(key, _) => shelf.find(key)?.scheme
   }
 }
@@ -62,12 +60,14 @@ pub fn open_site(site: Place) {
   end_stroke()
   shelf.read_again()
   (@site, @notice) = (site, none)
-  change_slot(it => it.choose(site))
+  drawer.choose(site)
+  save_changes()
   load()
 }
 
 pub fn remove_site(key: OwnKey) {
   if shelf.remove(key) {
+    save_changes()
     follow_save()
   } else {
     @notice = "This browser wouldn't remove {key.name}."
@@ -89,13 +89,13 @@ fn leave_lost_site() {
   load()
 }
 
-fn follow_own_sites() {
+fn follow_other_tabs() {
+  drawer.read_again()
   shelf.read_again()
   follow_save()
 }
 
-// Only a change to this site's ground is a reason to lose the stroke and the history. This can run
-// in the middle of `save`, so it compares with `known`, and not with what's on the page.
+// Only a change to this site's ground is a reason to lose the stroke and the history.
 fn follow_save() {
   theirs = scheme_on(@site) else return leave_lost_site()
   if theirs == @known { return }
@@ -106,41 +106,28 @@ fn follow_save() {
   (@known, @limit, @compaction) = (theirs, theirs.limit, theirs.compaction)
 }
 
-// What couldn't be read is set aside before it's written over.
-fn change_slot<R: Owned>(make: pure fn(edit Saved) -> R) -> R {
-  @slot.read_again()
-  if @lost_work is not none {
-    _ = Storage.set(:local, "regrading.unread", Storage.get(:local, "regrading"))
-  }
-
-  @slot.change(it => {
-    it.lost = none
-    make(edit it)
-  })
+// There may be room by now for work on any site that the browser refused earlier.
+fn save_changes() {
+  drawer.save_changes()
+  shelf.save_changes()
 }
 
 // Returns false if the change had to give way to another tab's.
 fn save() -> ignorable Bool {
-  (shown, base) = (@site, @known)
+  shown = @site
   finished = Scheme(@before_stroke else @design, @limit, @compaction)
   is_kept = match shown {
-    :made_up(made_up) => change_slot(it => it.replace(made_up, base, finished))
-    :own(key, _) => shelf.replace(key, base, finished)
+    :made_up(made_up) => drawer.replace(made_up, @known, finished)
+    :own(key, _) => shelf.replace(key, @known, finished)
   }
 
+  save_changes()
   if is_kept { @known = finished } else { load() }
   if not is_kept and @site == shown {
     toasts.show(
       "Another tab changed this site first, so your last change wasn't kept.",
       kind: :warning,
     )
-  }
-
-  // There may be room by now for work on other sites that the browser refused.
-  if shown is :made_up(_) {
-    shelf.save_changes()
-  } else if @slot.has_failed {
-    change_slot(_ => {})
   }
 
   is_kept

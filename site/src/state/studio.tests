@@ -4,6 +4,7 @@ import ../planner {
   Change, change_at, make_change, marked, paint, point, saved_scheme, small_job, text_of,
 }
 import ../rules/grid { cell_at }
+import ../rules/saved { Saved }
 
 with test_tabs
 
@@ -176,6 +177,34 @@ test "work that was refused gives way to another tab's on its site, and saving g
   paint(tab, "Lower", [(9, 20)])
   tab.reload()
   expect change_at(tab, 9, 20) == "Cut 1.00 m" and tab.value("Lost in compaction") == "20"
+}
+
+test "so it does in a tab that didn't hear of the other's, which still saves the rest" {
+  set_time_limit(120s)
+  tab = open_tab("/")
+  tab.set_storage_full(true)
+  for site in ["Cwm Du", "Wheal Prosper"] {
+    tab.type("Site", site)
+    paint(tab, "Lower", [(9, 9)])
+  }
+
+  tab.set_storage_full(false)
+  theirs = lock_unheard(tab, :cwm_du)
+  paint(tab, "Lower", [(9, 20)])
+  expect tab.count(css(".toast"), showing: "Another tab changed Cwm Du") == 1
+  expect saved_scheme(tab, :cwm_du) == theirs and not tab.is_visible(warning)
+
+  tab.reload()
+  expect tab.value("Site") == "prosper"
+  for row in [9, 20] { expect change_at(tab, 9, row) == "Cut 1.00 m" }
+}
+
+test "the warning is in sight on a phone that has scrolled down to the report" {
+  tab = open_tab("/")
+  tab.resize(390, 800)
+  tab.set_storage_full(true)
+  tab.click("Ease slopes")
+  expect 0.0 < tab.bounding_box("Dismiss").y < 800.0
 }
 
 test "another tab's slider doesn't take away this one's Undo" {

@@ -5,10 +5,13 @@ import widgets/dialog
 import ../rules/ascii_grid
 import ../rules/places { OwnKey }
 import ../rules/sites { Site }
+import ../state/drawer
 import ../state/opening
 import ../state/shelf
 import ../state/studio
 import ./help { Help }
+
+const unsaved = "Your changes couldn't be saved on this device."
 
 pub view Masthead() {
   var shows_help = false
@@ -73,10 +76,14 @@ view Notices() {
       <button class="small" on.click={studio.set_notice(none)}>"Dismiss"</button>
     </p>
   }
-  if shelf.has_unsaved {
-    <p class="notice" role="alert">"Your changes couldn't be saved on this device."</p>
+  if shelf.has_unsaved { <p class="notice" role="alert">{unsaved}</p> }
+  if drawer.shows_warning {
+    <p class="notice floating">
+      <span role="alert">{unsaved}</span>
+      <button class="small" on.click={drawer.dismiss_warning()}>"Dismiss"</button>
+    </p>
   }
-  if studio.lost_work is some(sites) { <p class="notice" role="alert">{loss_text(sites)}</p> }
+  if drawer.lost_work is some(sites) { <p class="notice" role="alert">{loss_text(sites)}</p> }
   for site in shelf.damaged key site.id {
     <p class="notice">
       <span role="alert">"A site couldn't be read, so {site.name} is left out of the list."</span>
