@@ -1,5 +1,5 @@
 import test_tabs { BrowserTab, css, open_tab, wait }
-import ../planner { change_at, marked, paint, point, saved_scheme, small_job, text_of }
+import ../planner { change_at, marked, own_site, paint, point, saved_scheme, small_job, text_of }
 import ../rules/balancing
 import ../rules/earthworks { Compaction }
 import ../rules/easing
@@ -7,6 +7,7 @@ import ../rules/fields { moved_cells }
 import ../rules/grid { column_of, row_of }
 import ../rules/sites { Site }
 import ../rules/slopes { Limit }
+import ../rules/surveys { grid_file }
 
 with test_tabs
 
@@ -114,20 +115,66 @@ test "a site is finished around closed ground, which is left unchanged" {
   expect text_of(tab, ".report .badge") == "None too steep | Balanced to within 1%"
 }
 
+const no_room =
+  "Some slopes have no room to spread. Try unlocking or reopening the ground near them."
+
 test "a closed summit stays too steep, and the page says what to try" {
   set_time_limit(120s)
   tab = closed_at(15)
   before = saved_scheme(tab, :blackrigg)
   tab.click("Ease slopes")
-  expect tab.is_visible(
-    "Some slopes have no room to spread. Try unlocking or reopening the ground near them."
-  )
+  expect tab.is_visible(no_room)
   expect changes_on_closed_ground(tab) == List.filled(26, "Unchanged")
   expect not marked(tab, "steep").is_empty()
 
   tab.click("Undo")
   expect saved_scheme(tab, :blackrigg) == before and marked(tab, "closed").size == 26
   expect before.heights == Site.blackrigg.surveyed().heights()
+}
+
+test "easing around a closed summit turns no safe cell red, and steepens no steep slope" {
+  set_time_limit(120s)
+  tab = closed_at(15)
+  (steep, before) = (marked(tab, "steep"), saved_scheme(tab, :blackrigg).heights)
+  tab.click("Ease slopes")
+  (still_steep, after) = (marked(tab, "steep"), saved_scheme(tab, :blackrigg).heights)
+  expect steep.size == 394 and still_steep.size < 394
+  expect still_steep.filter(cell => not steep.has(cell)) == []
+  for cell in still_steep {
+    for other in grid.neighbors[cell] {
+      drop = (after[cell] - after[other]).abs()
+      expect drop * 4 <= grid.step_meters(cell, other) * 100
+        or drop <= (before[cell] - before[other]).abs()
+    }
+  }
+}
+
+test "easing mends a bump, and leaves the ground by a high boundary cell that it can't mend" {
+  set_time_limit(120s)
+  tab = own_site("edge.asc", grid_file(13, 5, 10, (x, y) => match (x, y) {
+    (0, 2) => "262"
+    (10, 2) => "254"
+    else => "250"
+  }))
+
+  expect text_of(tab, "#slopes .badge") == "15 cells too steep"
+  tab.click("Ease slopes")
+  expect text_of(tab, "#slopes .badge") == "6 cells too steep"
+  for column in 0..=6 {
+    for row in 0..5 { expect change_at(tab, column, row) == "Unchanged" }
+  }
+
+  for button in ["Ease slopes", "Undo"] { tab.click(button) }
+  wait(1s)
+  expect tab.is_visible("Nothing moved yet") and tab.is_disabled("Undo")
+}
+
+test "easing moves nothing on a hillside that's too steep from one boundary to the other" {
+  tab = own_site("hill.asc", grid_file(48, 32, 10, (_, row) => "{2500 + 26 * row}e-1"))
+  tab.click("Ease slopes")
+  wait(1s)
+  expect text_of(tab, ".report .badge") == "1,536 cells too steep | Nothing moved yet"
+  expect tab.is_visible(no_room) and tab.is_disabled("Undo")
 }
 
 test "a brush can fill closed ground, easing leaves that fill, and balancing takes it back" {
