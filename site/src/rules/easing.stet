@@ -4,7 +4,7 @@ import ./grid {
   Cell, are_neighbors, cell_at, cell_count, cell_meters, column_of, columns, neighbors, row_of,
   rows,
 }
-import ./slopes { Limit, allowed_drop, is_steep }
+import ./slopes { Limit, allowed_drop, drop_between, is_steep }
 
 const max_sweeps = 1500
 
@@ -25,6 +25,14 @@ pub fn ease(edit design: Design, limit: Limit) {
   }
 
   claim every cell, was in old design.plots { design.plots[cell].is_reshaped_from(was) }
+
+  // No safe slope is made too steep, and no steep one steeper.
+  claim every a: Cell {
+    every b in neighbors[a] {
+      drop_between(design.plots[a], design.plots[b])
+        <= max(allowed_drop(a, b, limit), drop_between(old design.plots[a], old design.plots[b]))
+    }
+  }
 
   // Each cell that moves was too steep, or is joined to one that was by other cells that move.
   claim spreads_from_steep((old design).plots, design.heights(), limit)

@@ -209,3 +209,130 @@ test "smoothing, easing and balancing take no height from off site" (gaps: [(Wes
   set_time_limit(120s)
   expect finished_around(gaps, 0) == finished_around(gaps, max_height)
 }
+
+type Across = Int where 0 <= it < 11
+type Down = Int where 0 <= it < 9
+type Tilt = Int where -300 <= it <= 300
+
+// A small survey of a hillside, which may have a bump or a gap anywhere, even on its boundary.
+data Hillside {
+  tilt: (Tilt, Tilt),
+  bumps: List<(Across, Down, Rise)>,
+  holds: List<(Across, Down, Hold)>,
+  gap: (Across, Down)?,
+}
+
+fn Hillside.design(self) -> Design {
+  var survey = List.filled(cell_count, Sample { cover: :off_site, height: 0 })
+  for x in 0..11 {
+    for y in 0..9 {
+      if @gap is some(gap) and gap.0 == x and gap.1 == y { continue }
+      bump = @bumps.first_where(it => it.0 == x and it.1 == y).map(it => Int(it.2)) else 0
+      height = 5000 + (x - 5) * @tilt.0 + (y - 4) * @tilt.1 + bump
+      survey[cell_at(x, y)] = Sample { cover: :ground, height }
+    }
+  }
+
+  var design = Design(survey)
+  for (x, y, hold) in @holds { hold.put_on(edit design, cell_at(x, y)) }
+  design
+}
+
+// Each slope on the site, once each way, with the most that it may drop if it's to be no worse.
+fn slope_bounds(design: Design, limit: Limit) -> List<(Cell, Cell, Int)> {
+  var bounds = List<(Cell, Cell, Int)>()
+  for a, plot in design.plots {
+    for b in neighbors[a] {
+      if not (plot.is_on_site() and design.plots[b].is_on_site()) { continue }
+      drop = (plot.height - design.plots[b].height).abs()
+      bounds.push((a, b, max(drop, allowed_drop(a, b, limit))))
+    }
+  }
+
+  bounds
+}
+
+test "on any hillside, each slope ends within the limit or no steeper than it was" (
+  hillside: Hillside,
+  limit: Limit,
+) {
+  set_time_limit(120s)
+  var design = hillside.design()
+  bounds = slope_bounds(design, limit)
+  ease(edit design, limit)
+  for (a, b, most) in bounds {
+    expect design.plots[a].height - design.plots[b].height <= most
+  }
+}
+
+test "each patch that moves makes a steep cell in it or beside it safe" (
+  hillside: Hillside,
+  limit: Limit,
+) {
+  set_time_limit(120s)
+  var design = hillside.design()
+  (before, was_steep) = (design.heights(), steep_cells(design.plots, limit))
+  ease(edit design, limit)
+  moved = moved_cells(before, design.heights())
+  is_mended =
+    List.filled_by(cell_count, it => was_steep[it] and not is_steep(design.plots, it, limit))
+
+  // This grows until it has all of each patch that mends something.
+  var useful = moved.filter(cell => is_mended[cell] or neighbors[cell].any(it => is_mended[it]))
+  for _ in moved {
+    useful = moved.filter(cell => useful.has(cell) or neighbors[cell].any(it => useful.has(it)))
+  }
+
+  expect useful == moved
+}
+
+// Lowers the free ground from the sky, and sees if that would drag any held ground down with it.
+fn can_be_made_safe(design: Design, cell: Cell, limit: Limit) -> Bool {
+  bounds = slope_bounds(design, limit).map(((a, b, most)) => {
+    (a, b, if a == cell or b == cell { allowed_drop(a, b, limit) } else { most })
+  })
+
+  is_free = design.plots.map(plot => not plot.is_locked and not plot.is_closed)
+  var heights: List<Int> =
+    List.filled_by(cell_count, it => if is_free[it] { max_height } else { design.plots[it].height })
+  loop {
+    var is_settled = true
+    for (a, b, most) in bounds {
+      if heights[a] - heights[b] <= most { continue }
+      if not is_free[a] { return false }
+      (heights[a], is_settled) = (heights[b] + most, false)
+    }
+
+    if is_settled { return true }
+  }
+}
+
+test "no cell that stays too steep could be made safe without making another slope worse" (
+  hillside: Hillside,
+  limit: Limit,
+) {
+  set_time_limit(120s)
+  var design = hillside.design()
+  ease(edit design, limit)
+  for cell, is_left in steep_cells(design.plots, limit) {
+    expect not (is_left and can_be_made_safe(design, cell, limit))
+  }
+
+  eased = copy design
+  ease(edit design, limit)
+  expect moved_cells(eased.heights(), design.heights()) == []
+}
+
+// These are sums of what easing has always given, so that a planner can get the same design again.
+test "a site that has room is eased to the same heights as ever" {
+  sums = Site.all.flat_map(site => [Limit(2), 3, 4, 5].map(limit => {
+    var design = site.surveyed()
+    ease(edit design, limit)
+    List.filled_by(cell_count, cell => cell * design.plots[cell].rise()).sum()
+  }))
+
+  expect sums == [
+    351888, -30015, -147823, 214697, -31279, 1823792, 13733247, 20426059, 83621, 46060, 242217,
+    2225025,
+  ]
+}

@@ -15,7 +15,7 @@ pub fn allowed_drop(a: Cell, b: Cell, limit: Limit) -> Int {
 }
 
 // No slope to a cell that's off site counts.
-fn drop_between(a: Plot, b: Plot) -> Int {
+pub fn drop_between(a: Plot, b: Plot) -> Int {
   if a.is_on_site() and b.is_on_site() { (a.height - b.height).abs() } else { 0 }
 }
 
