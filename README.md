@@ -67,6 +67,8 @@ The brief left these open.
 - A site is 48 by 32 cells of 10 m. Heights are whole centimeters, from 0 to 100 m on a made-up site.
 - A cell is too steep if the slope to any of its eight neighbors is over the limit. A diagonal counts as 14 m.
 - In Ease slopes, ground gives way only where a slope is over the limit, or goes over it as the ground beside it slumps. A slope that gives way ends a little under the limit where there's room, which leaves some for balancing.
+- Locked and closed ground can leave no room to make a cell safe. Each slope then ends within the limit or no steeper than it was, and a patch of ground that would make no steep cell in it or touching it safe stays as it was. Where there's room for only some of the cells, the gentlest get it first. If nothing moves, there's no step of Undo.
+- **Easing takes no account of how much earth the site has.** It may call for a great deal of cut or fill to make a few cells safe, so look at the ledger afterward.
 - Trucks step from a cell to any of those neighbors, and can't cut the corner of a closed one. Their distances are on the flat, and take no account of climbing.
 - The boundary, woods, water, tracks and buildings are always locked. Woods, water and buildings are always closed too. Ground that's only locked can be driven over.
 - Your own lock holds a cell at the height that it has then. Undo and Redo bring back a whole design, with the locks that it had.
@@ -85,7 +87,8 @@ These rules are proved of the calculations, in the files named. What lies around
 - **Locked cells never change height** under a brush, Ease slopes, Balance earth or Open design. Among those, only Unlock takes off a lock, and only Reopen a closure (`brush.stet`, `easing.stet`, `balancing.stet`, `overlay.stet`). Start again is outside this rule, since it resets ground that you'd locked. That Lock and Close mark the cells under the brush is only tested.
 - **The boundary and preserved ground keep their surveyed heights** in every design. The boundary includes each neighbor of a cell that's off site (`design.stet`).
 - **Neither Ease slopes nor Balance earth adds cut or fill to closed ground.** Easing leaves a closed cell as it was, and balancing can only move it back toward the survey (`easing.stet`, `balancing.stet`).
-- **Easing only spreads from steep ground.** Each cell that it moves was too steep, or is joined to one that was by other cells that it moves (`easing.stet`). Its last step drops any other change. Which cells are too steep, how far a slump spreads, and that it makes them safe are only tested.
+- **Ease slopes never makes a safe slope too steep, or a steep one steeper** (`easing.stet`, `room.stet`).
+- **Each patch that easing moves has a cell that was too steep, and makes a steep cell in it or touching it safe** (`easing.stet`). Its last step drops any other patch. Moving nothing would meet both of these rules, so that easing finds the room that there is, how far a slump spreads, and which cells are too steep are only tested.
 - **An accepted survey keeps each cell's height, and which cells are off site.** A design on it can go 50 m each way from the midpoint, and can never reach -9999 m, which means no data (`survey.stet`, `ascii_grid.stet`). Averaging a file's values into cells, and which surveys are accepted, are only tested.
 - **Once a design's file has been read, it's accepted if its corner is the site's and every cell is in range, and otherwise refused.** Each unlocked cell takes the file's height, if it gives one, and the count of changed cells is right. The survey, locks and closures don't change (`overlay.stet`). Working out the file's corner and its cells' heights, and the count of locked cells, are only tested.
 - **Any design's heights, put on a fresh copy of its site, give the same height in every cell** (`overlay.stet`). That they survive the trip through a downloaded file is only tested.
@@ -107,7 +110,7 @@ These rules are proved of the calculations, in the files named. What lies around
 - No slope to a cell that's off site counts, and smoothing, easing, balancing and the drawings take no height from one.
 - While there's no plan, as during a stroke, the ledger has the surplus and shortage that the plan will.
 - Which cells are too steep, and what each brush does.
-- Easing and balancing follow the sliders, and together they finish each site. Locked or closed ground can make either impossible, but easing finds safe slopes wherever it leaves room, and the page says if any stay too steep.
+- Easing and balancing follow the sliders, and together they finish each site. Locked or closed ground can make either impossible, but easing finds safe slopes wherever it leaves room, and the page says if any stay too steep. No cell that it leaves too steep could be made safe without making another slope worse, so easing again moves nothing. Another choice of cells might make more of them safe.
 - A slope that stays within the limit makes no difference to easing, even beside a slump, and a bump on a finished design moves few cells.
 - All that the page shows, including the marks on locked and closed ground, and that it never shows hauls for an earlier design.
 

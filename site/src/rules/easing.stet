@@ -1,10 +1,11 @@
-// Lets steep ground slump, as loose earth would, until it's within the limit.
+// Lets steep ground slump, as loose earth would, until it's within the limit wherever there's room.
 import ./design { Design, Height, Plot, max_height }
 import ./grid {
   Cell, are_neighbors, cell_at, cell_count, cell_meters, column_of, columns, neighbors, row_of,
   rows,
 }
-import ./slopes { Limit, allowed_drop, drop_between, is_steep }
+import ./room { Room, Terms, is_held }
+import ./slopes { Limit, allowed_drop, drop_between, is_steep, steep_cells }
 
 const max_sweeps = 1500
 
@@ -34,17 +35,31 @@ pub fn ease(edit design: Design, limit: Limit) {
     }
   }
 
-  // Each cell that moves was too steep, or is joined to one that was by other cells that move.
-  claim spreads_from_steep((old design).plots, design.heights(), limit)
+  // Each patch of cells that move has one that was too steep, and makes that or a neighbor safe.
+  claim spreads_from_mended((old design).plots, design.heights(), limit)
 
-  eased = trimmed(design, slumped(design, limit), limit)
-  design.reshape(joined_changes(design.plots, eased, limit))
+  room = Room(design.plots, limit)
+  eased = room.trimmed(slumped(room.terms))
+  prove every a: Cell {
+    every b in neighbors[a] {
+      neighbors[b].has(a)
+        and allowed_drop(a, b, limit) == allowed_drop(b, a, limit)
+        and (not design.plots[a].is_on_site()
+          or not design.plots[b].is_on_site()
+          or (eased[a] - eased[b]).abs()
+            <= max(allowed_drop(a, b, limit), drop_between(design.plots[a], design.plots[b])))
+    }
+  }
+
+  design.reshape(useful_changes(room.terms, eased))
 }
 
-// The cells that moved can be listed so that each was too steep, or touches an earlier one.
-spec fn spreads_from_steep(before: [Plot], after: [Height], limit: Limit) -> Bool {
+// The cells that moved can be listed so that each was worth moving, or touches an earlier one.
+spec fn spreads_from_mended(before: [Plot], after: [Height], limit: Limit) -> Bool {
   any moved: Listed {
-    are_changes(moved.cells, before, after) and is_spreading(moved.cells, before, limit)
+    are_changes(moved.cells, before, after) and every i, cell in moved.cells {
+      is_worth_moving(cell, before, after, limit) or touches(cell, moved.cells[..i])
+    }
   }
 }
 
@@ -57,16 +72,22 @@ spec fn are_changes(moved: [Cell], before: [Plot], after: [Height]) -> Bool {
     and every cell: Cell { moved.has(cell) == (after[cell] != before[cell].height) }
 }
 
-spec fn is_spreading(moved: [Cell], before: [Plot], limit: Limit) -> Bool {
-  every i, cell in moved { may_move(cell, moved[..i], before, limit) }
+spec fn touches(cell: Cell, others: [Cell]) -> Bool {
+  any other in others { neighbors[other].has(cell) }
 }
 
-spec fn may_move(cell: Cell, earlier: [Cell], before: [Plot], limit: Limit) -> Bool {
-  is_steep(before, cell, limit) or any other in earlier { neighbors[other].has(cell) }
+spec fn is_worth_moving(cell: Cell, before: [Plot], after: [Height], limit: Limit) -> Bool {
+  is_steep(before, cell, limit)
+    and (is_made_safe(cell, before, after, limit)
+      or any other in neighbors[cell] { is_made_safe(other, before, after, limit) })
 }
 
-// No truck could bring earth to closed ground or take it away, so that's held as locked ground is.
-fn is_held(plot: Plot) -> Bool { plot.is_locked or plot.is_closed }
+spec fn is_made_safe(cell: Cell, before: [Plot], after: [Height], limit: Limit) -> Bool {
+  is_steep(before, cell, limit) and every other in neighbors[cell] {
+    not before[other].is_on_site()
+      or (after[cell] - after[other]).abs() <= allowed_drop(cell, other, limit)
+  }
+}
 
 // For each cell, `loose_toward` has the neighbors to which its slope has given way.
 // `has_spread` says whether any slope first gave way in this sweep.
@@ -77,12 +98,12 @@ type Slump {
   has_spread: Bool = false,
 }
 
-fn slumped(design: Design, limit: Limit) -> List<Height> {
-  var pairs = movable_pairs(design, limit)
+fn slumped(terms: Terms) -> List<Height> {
+  var pairs = movable_pairs(terms)
   var slump = Slump {
-    heights: design.plots.map(plot => F64(plot.height)),
+    heights: terms.plots.map(plot => F64(plot.height)),
     loose_toward: List.filled(cell_count, List<Cell>()),
-    limit,
+    limit: terms.limit,
   }
 
   // Ground that lies between held cells may never settle.
@@ -126,15 +147,17 @@ fn Slump.try_to_loosen(edit self, a: Cell, b: Cell) -> Bool {
   true
 }
 
-fn movable_pairs(design: Design, limit: Limit) -> List<Pair> {
-  shares = design.plots.map(plot => if is_held(plot) { 0.0 } else { 0.5 })
+// Nothing is gained by a slump between two cells that will both stay steep.
+fn movable_pairs(terms: Terms) -> List<Pair> {
+  shares = terms.plots.map(plot => if is_held(plot) { 0.0 } else { 0.5 })
   var pairs = List<Pair>()
   for (east, south) in directions {
-    drop = F64(east).hypot(F64(south)) * F64(cell_meters * 100) / F64(limit) * share_of_limit
+    drop = F64(east).hypot(F64(south)) * F64(cell_meters * 100) / F64(terms.limit) * share_of_limit
     for a in 0..cell_count {
       (column, row) = (column_of(a) + east, row_of(a) + south)
       if not (0 <= column < columns and row < rows) { continue }
       b = cell_at(column, row)
+      if terms.may_stay_steep[a] and terms.may_stay_steep[b] { continue }
       if shares[a] + shares[b] > 0.0 {
         pairs.push(Pair { a, b, drop, a_share: shares[a], b_share: shares[b] })
       }
@@ -144,80 +167,76 @@ fn movable_pairs(design: Design, limit: Limit) -> List<Pair> {
   pairs
 }
 
-// Slumping doesn't settle where held cells leave room for the limit and no more. This finishes the
-// job at each cell for which they leave a safe height. It changes nothing if no slope is too steep.
-fn trimmed(design: Design, heights: [Height], limit: Limit) -> List<Height> {
-  is_free = design.plots.map(plot => not is_held(plot))
-  (lowest, highest) = safe_bounds(design, is_free, limit)
-  has_room = List.filled_by(cell_count, cell => is_free[cell] and lowest[cell] <= highest[cell])
+// Keeps each patch of changes that has a steep cell which is made safe, or touches one that is.
+// Dropping a whole patch spoils no slope, since no ground beside it has moved.
+fn useful_changes(terms: Terms, after: [Height]) -> List<Height> {
+  proved require terms.are_met(after)
+  claim spreads_from_mended(terms.plots, result, terms.limit)
+  claim every cell: Cell {
+    result[cell] == terms.plots[cell].height or result[cell] == after[cell]
+  }
 
-  // A cell that has no room stays as it slumped, so it mustn't pass a bound on to other ground.
-  (floors, ceilings) = safe_bounds(design, has_room, limit)
-
-  // At the greatest height, a cell that has no room holds none of the others down.
-  bounded: List<Height> = List.filled_by(cell_count, cell => {
-    if has_room[cell] { heights[cell].clamp(floors[cell], ceilings[cell]) } else { max_height }
-  })
-
-  safe = capped(bounded, has_room, limit)
-  List.filled_by(cell_count, cell => {
-    if not is_free[cell] { return design.plots[cell].height }
-    if has_room[cell] { safe[cell] } else { heights[cell] }
-  })
-}
-
-fn upside_down(heights: [Height]) -> List<Height> { heights.map(height => max_height - height) }
-
-// How low and how high each movable cell could be, given the heights of the held cells.
-fn safe_bounds(design: Design, is_movable: [Bool], limit: Limit) -> (List<Height>, List<Height>) {
-  lows: List<Height> = design.plots.map(plot => if is_held(plot) { plot.height } else { 0 })
-  highs: List<Height> =
-    design.plots.map(plot => if is_held(plot) { plot.height } else { max_height })
-
-  // The lowest that a cell may be is the highest that it may be when the site is upside down.
-  (upside_down(capped(upside_down(lows), is_movable, limit)), capped(highs, is_movable, limit))
-}
-
-// Lowers each movable cell just until it isn't too far above any of its neighbors.
-fn capped(take heights: List<Height>, is_movable: [Bool], limit: Limit) -> List<Height> {
-  var waiting = Deque<Cell>()
-  for cell in 0..cell_count { waiting.push_back(cell) }
-  while waiting.pop_front() is some(cell) {
-    for other in neighbors[cell] {
-      most = heights[cell] + allowed_drop(cell, other, limit)
-      if not is_movable[other] or heights[other] <= most { continue }
-      heights[other] = most
-      waiting.push_back(other)
+  claim every a: Cell {
+    every b in neighbors[a] {
+      (result[a] == after[a] and result[b] == after[b])
+        or (result[a] == terms.plots[a].height and result[b] == terms.plots[b].height)
     }
   }
 
-  heights
-}
-
-// A cell can be pushed both ways and end where it began, cutting off the changes beyond it. Those
-// are dropped, which spoils no slope, since all that ground was safe and none beside it has moved.
-fn joined_changes(before: [Plot], after: [Height], limit: Limit) -> List<Height> {
-  require before.size == cell_count and after.size == cell_count
-  claim spreads_from_steep(before, result, limit)
-  claim every cell: Cell {
-    result[cell] == before[cell].height or result[cell] == after[cell]
-  }
+  (before, limit) = (terms.plots, terms.limit)
+  steep = steep_cells(before, limit)
+  is_mended = List.filled_by(cell_count, cell => steep[cell] and not terms.may_stay_steep[cell])
+  starts = List.filled_by(cell_count, cell => {
+    steep[cell] and (is_mended[cell] or neighbors[cell].any(other => is_mended[other]))
+  })
 
   var heights: List<Height> = before.map(plot => plot.height), waiting = List<Cell>()
   spec var moved = Listed { cells: [] }
   for cell in 0..cell_count {
-    if is_steep(before, cell, limit) { waiting.push(cell) }
+    invariant every it: Cell { waiting.has(it) == (it < cell and starts[it]) }
+
+    if starts[cell] { waiting.push(cell) }
   }
 
   while waiting.pop() is some(cell) {
-    invariant are_changes(moved.cells, before, heights) and is_spreading(moved.cells, before, limit)
-    invariant every other in waiting { may_move(other, moved.cells, before, limit) }
+    invariant are_changes(moved.cells, before, heights)
+    invariant every i, it in moved.cells { starts[it] or touches(it, moved.cells[..i]) }
+    invariant every it in waiting { starts[it] or touches(it, moved.cells) }
     invariant every i, height in heights { height == before[i].height or height == after[i] }
+    invariant every it: Cell {
+      not starts[it] or heights[it] == after[it] or waiting.has(it)
+    }
+
+    invariant every it: Cell {
+      heights[it] == before[it].height
+        or every other in neighbors[it] { heights[other] == after[other] or waiting.has(other) }
+    }
 
     if heights[cell] == after[cell] { continue }
     heights[cell] = after[cell]
     spec moved = Listed { cells: moved.cells + [cell] }
     waiting.extend(neighbors[cell])
+  }
+
+  prove every a: Cell {
+    every b in neighbors[a] {
+      neighbors[b].has(a)
+        and allowed_drop(a, b, limit) == allowed_drop(b, a, limit)
+        and ((heights[a] == after[a] and heights[b] == after[b])
+          or (heights[a] == before[a].height and heights[b] == before[b].height))
+    }
+  }
+
+  prove every cell: Cell {
+    if is_mended[cell] { is_made_safe(cell, before, after, limit) }
+  }
+
+  prove every cell: Cell {
+    if is_mended[cell] { is_made_safe(cell, before, heights, limit) }
+  }
+
+  prove every cell: Cell {
+    if starts[cell] { is_worth_moving(cell, before, heights, limit) }
   }
 
   heights

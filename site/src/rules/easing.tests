@@ -102,7 +102,7 @@ test "slopes that stay within the limit make no difference, however near they ar
 // Each cell that moves would have been too steep if it had stayed.
 fn expect_no_needless_trimming(design: Design, limit: Limit) {
   before = design.heights()
-  after = trimmed(design, before, limit)
+  after = Room(design.plots, limit).trimmed(before)
   for cell in moved_cells(before, after) {
     expect neighbors[cell].any(
       other => (before[cell] - after[other]).abs() > allowed_drop(cell, other, limit)
@@ -147,7 +147,8 @@ test "a nick on one side of a tight mound doesn't move the other side" {
   var nicked = design.heights()
   nicked[cell_at(3, 14)] -= 28
   design.reshape(nicked)
-  expect moved_cells(nicked, trimmed(design, slumped(design, 4), 4)).any(cell => row_of(cell) > 15)
+  room = Room(design.plots, 4)
+  expect moved_cells(nicked, room.trimmed(slumped(room.terms))).any(cell => row_of(cell) > 15)
 
   ease(edit design, 4)
   expect not steep_cells(design.plots, 4).has(true)

@@ -34,7 +34,20 @@ pub fn are_neighbors(a: Cell, b: Cell) -> Bool {
   a != b and (column_of(a) - column_of(b)).abs() <= 1 and (row_of(a) - row_of(b)).abs() <= 1
 }
 
-pub const neighbors: List<List<Cell>> = List.filled_by(cell_count, cell => find_neighbors(cell))
+// Each cell is a neighbor of its own neighbors.
+type Neighbors = List<List<Cell>> where it.size == cell_count and are_mutual(it)
+
+fn are_mutual(lists: [List<Cell>]) -> Bool {
+  require lists.size == cell_count
+
+  for cell in 0..cell_count {
+    if not lists[cell].all(other => lists[other].has(cell)) { return false }
+  }
+
+  true
+}
+
+pub const neighbors: Neighbors = List.filled_by(cell_count, cell => find_neighbors(cell))
 
 // Those that share a side come first.
 fn find_neighbors(cell: Cell) -> List<Cell> {
