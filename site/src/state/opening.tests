@@ -219,6 +219,35 @@ test "a design that's refused has its own reason, and changes nothing, not even 
   expect figures_at(tab, 1, 1) == "Height 301.55 m | Fill 47.55 m"
 }
 
+// Level ground at 250 m, with one higher cell.
+fn knoll(west: Str, south: Str, meters: Int) -> Text {
+  grid_file(5, 4, 10, (x, y) => if (x, y) == (1, 1) { "{meters}" } else { "250" })
+    .replace("xllcorner 0", "xllcorner {west}")
+    .replace("yllcorner 0", "yllcorner {south}")
+}
+
+test "a design whose corner is out by up to a millimeter opens, and the site keeps its own" {
+  set_time_limit(120s)
+  tab = own_site("knoll.asc", knoll("305000.1", "201000", 254))
+  before = all_stored(tab)
+  for (west, south) in [("305000.1011", "201000"), ("305000.1", "200999.9989")] {
+    expect open_design_file(tab, "d.asc", knoll(west, south, 252))
+      .starts_with("d.asc wasn't opened. It lies somewhere else.")
+    expect all_stored(tab) == before and tab.is_disabled("Undo")
+  }
+
+  for (west, south) in [("305000.099999999977", "201000"), ("305000.101", "200999.999")] {
+    expect open_design_file(tab, "d.asc", knoll(west, south, 252)) == "d.asc changed 1 cell."
+    tab.click("Download design")
+    tab.click("Undo")
+  }
+
+  tab.reload()
+  tab.click("Download design")
+  expect tab.downloads().map(file => file.text().lines()[2..4].join(" "))
+    == List.filled(3, "xllcorner 305000.1 yllcorner 200720")
+}
+
 test "a finished design opens on its site after starting again, and downloads the same" {
   set_time_limit(120s)
   tab = open_tab("/")
