@@ -1,5 +1,6 @@
 // Heights from a file, to be laid over the design on a site.
 import ./design { Design, Height, Plot, max_height }
+import ./exact { meter }
 import ./grid { Cell, cell_count }
 import ./places { Place }
 import ./survey { Corner, true_height }
@@ -16,7 +17,9 @@ pub fn Overlay.new(levels: [Int?], corner: Corner, site: Place) -> Overlay {
     if level is some(it) { site.datum() <= it <= site.datum() + 100_00 }
   }
 
-  claim succeeds == (corner == site.corner() and is_in_range)
+  spec is_within_a_millimeter = -meter <= (corner.west - site.corner().west) * 1000 <= meter
+    and -meter <= (corner.north - site.corner().north) * 1000 <= meter
+  claim succeeds == (is_within_a_millimeter and is_in_range)
   claim if succeeds {
     every cell: Cell {
       match levels[cell] {

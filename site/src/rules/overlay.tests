@@ -40,15 +40,23 @@ test "the boundary is held, and what's off site isn't counted" {
   expect on_tip(file) == (Tally { changed: 6, held: 14 }, 260_00)
 }
 
-test "the north-west corner has to be the site's, to the last digit" {
+test "the north-west corner has to be the site's, to within a millimeter" {
   (from, to, corner) = each(
     ("305000", "305010", "(305010, 201040)"),
     ("201000", "200990", "(305000, 201030)"),
-    ("305000", "305000.000000000000000001", "(305000.000000000000000001, 201040)"),
+    ("305000", "305000.001000000000000001", "(305000.001000000000000001, 201040)"),
+    ("305000", "304999.998999999999999999", "(304999.998999999999999999, 201040)"),
+    ("201000", "201000.001000000000000001", "(305000, 201040.001000000000000001)"),
+    ("201000", "200999.998999999999999999", "(305000, 201039.998999999999999999)"),
     ("llcorner", "llcenter", "(304995, 201035)"),
   )
   expect reason_for(leveled().replace(from, to))
     == "It lies somewhere else. Its north-west corner is at {corner}, and this site's is at (305000, 201040)."
+}
+
+test "a whole millimeter is allowed either way, in both coordinates, and from a center too" {
+  (x, y) = (each("305002.499", "305002.501"), each("201022.499", "201022.501"))
+  expect on_tip(patch.replace("305002.5", x).replace("201022.5", y)) == on_tip(patch)
 }
 
 test "each cell's mean has to be in the site's range, even if the cell is locked" {
