@@ -44,7 +44,7 @@ A downloaded design is 48 by 32 at cellsize 10, with -9999 off site. A made-up s
 
 **Open design** puts a file's heights on the site that's showing, whether that's made up or your own. Slopes, earth and hauls are still measured against that site's survey.
 
-- The file is an ASCII grid, with a survey's header, cellsizes, extent and means. It may be as small as one cell, and its north-west corner must be exactly the site's.
+- The file is an ASCII grid, with a survey's header, cellsizes, extent and means. It may be as small as one cell. Each coordinate of its north-west corner must be within 1 mm of the site's, and exactly 1 mm will do. The site keeps its own corner.
 - Where any part of a cell has no data, or lies beyond the file, the design stays as it was.
 - **Locked cells never change height,** whatever the file gives them. That goes for the boundary and preserved ground as well as your own locks. The rest of the file is used, and the page says how many locked cells it would have moved. A cell that's off site stays so. Ground that's only closed takes the file's height, as it would a brush's.
 - The page says how many cells got a new height. It's one step of Undo, unless none did, and it's saved and shared between tabs as a stroke is. The sliders, locks and closures stay as they are, and no site is added.
@@ -90,7 +90,7 @@ These rules are proved of the calculations, in the files named. What lies around
 - **Ease slopes never makes a safe slope too steep, or a steep one steeper** (`easing.stet`, `room.stet`).
 - **Each patch that easing moves has a cell that was too steep, and makes a steep cell in it or touching it safe** (`easing.stet`). Its last step drops any other patch. Moving nothing would meet both of these rules, so that easing finds the room that there is, how far a slump spreads, and which cells are too steep are only tested.
 - **An accepted survey keeps each cell's height, and which cells are off site.** A design on it can go 50 m each way from the midpoint, and can never reach -9999 m, which means no data (`survey.stet`, `ascii_grid.stet`). Averaging a file's values into cells, and which surveys are accepted, are only tested.
-- **Once a design's file has been read, it's accepted if its corner is the site's and every cell is in range, and otherwise refused.** Each unlocked cell takes the file's height, if it gives one, and the count of changed cells is right. The survey, locks and closures don't change (`overlay.stet`). Working out the file's corner and its cells' heights, and the count of locked cells, are only tested.
+- **Once a design's file has been read, it's accepted if each coordinate of its corner is within 1 mm of the site's and every cell is in range, and otherwise refused.** Each unlocked cell takes the file's height, if it gives one, and the count of changed cells is right. The survey, locks and closures don't change (`overlay.stet`). Working out the file's corner and its cells' heights, and the count of locked cells, are only tested.
 - **Any design's heights, put on a fresh copy of its site, give the same height in every cell** (`overlay.stet`). That they survive the trip through a downloaded file is only tested.
 - **A design that's rebuilt from its saved record has the same heights, locks and closures.** A change can't replace that record if it differs from the one that the tab says it began with (`saved.stet`). That your work reaches the browser's storage, and that tabs don't lose each other's, aren't proved.
 - **A new site gets a name that isn't in use, and removing a site erases only its own entry in the browser** (`places.stet`, `shelf.stet`). Finding the names in use, and that no two sites share an entry, are only tested.

@@ -5,6 +5,9 @@ import ./grid { Cell, cell_count }
 import ./places { Place }
 import ./survey { Corner, true_height }
 
+// A mapping program may round a corner as it writes it.
+const corner_tolerance: i128 = meter / 1000
+
 // A cell is none if the file has no height for it.
 pub type Overlay { pub readonly heights: List<Height?> } where heights.size == cell_count
 
@@ -29,7 +32,8 @@ pub fn Overlay.new(levels: [Int?], corner: Corner, site: Place) -> Overlay {
     }
   }
 
-  if corner != site.corner() { fail Misfit.elsewhere(corner) }
+  offset = max((corner.west - site.corner().west).abs(), (corner.north - site.corner().north).abs())
+  if offset > corner_tolerance { fail Misfit.elsewhere(corner) }
 
   datum = site.datum()
   var heights = List<Height?>()

@@ -30,7 +30,7 @@ pub view Help(on.close) {
       "Open survey takes an ASCII grid (.asc) of up to 480 m by 320 m, with a cellsize of 1, 2, 5 or 10. Ground with no data is off site. Download design writes the same kind of file."
     </p>
     <p>
-      "Open design puts such a file's heights on the site that's showing, and measures them against its survey. The file's north-west corner must be the site's. Locked cells, and those that it has no data for, stay as they are."
+      "Open design puts such a file's heights on the site that's showing, and measures them against its survey. The file's north-west corner must be within 1 mm of the site's. Locked cells, and those that it has no data for, stay as they are."
     </p>
     <p>"When the site has the focus, the arrow keys move the brush and Space paints."</p>
     <details>
