@@ -2,7 +2,7 @@ import test_tabs { BrowserTab, TestColor, css, open_tab, wait }
 import ../planner { own_site, text_of }
 import ../rules/grid { cell_at }
 import ../rules/sites { Site }
-import ../rules/surveys { cone, tip }
+import ../rules/surveys { cone, grid_file, tip }
 
 with test_tabs
 
@@ -143,4 +143,32 @@ test "the model is blank off site, and has sides where the site ends" {
     beyond = seen(tab, vec2(240.0, 160.0), height)
     expect tab.color_at(css("#model"), beyond.x, beyond.y).a == 0
   }
+}
+
+test "a stroke that begins in the model's blank part paints the ground that it reaches" {
+  set_time_limit(180s)
+  (tool, is_cut) = each(("Level", true), ("Raise", false))
+  tab = own_site("ramp.asc", grid_file(48, 32, 10, (x, _) => {
+    if x < 10 { "-9999" } else { "{2500 + x * 5}e-1" }
+  }))
+
+  for button in [tool, "3D model"] { tab.click(button) }
+  for (field, choice) in [("Turn", "0"), ("Width", "2")] { tab.type(field, choice) }
+  board = tab.bounding_box(css(".board"))
+  tab.point_at(css(".board"), 8.0, 8.0)
+  tab.pointer_down()
+  tab.pointer_up()
+  expect tab.is_disabled("Undo")
+
+  for fortieths in 5..=24 {
+    tab.point_at(css(".board"), board.width * F64(fortieths) / 40.0, board.height * 0.4)
+    if fortieths == 5 { tab.pointer_down() }
+  }
+
+  tab.pointer_up()
+  expect text_of(tab, "#change").starts_with(if is_cut { "Cut" } else { "Fill" })
+  expect (text_of(tab, ".dug .amount") != "0 m³") == is_cut
+  tab.click("Undo")
+  wait(1s)
+  expect tab.is_visible("Nothing moved yet") and tab.is_disabled("Undo")
 }
