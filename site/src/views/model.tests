@@ -1,5 +1,6 @@
 import test_tabs { BrowserTab, TestColor, css, open_tab, wait }
-import ../planner { own_site, text_of }
+import ../planner { open_design, own_site, saved_scheme, text_of }
+import ../rules/brush { Tool }
 import ../rules/grid { cell_at }
 import ../rules/sites { Site }
 import ../rules/surveys { cone, grid_file, tip }
@@ -107,14 +108,68 @@ test "a drag that leaves the model and comes back doesn't paint a line across it
 test "the brush does nothing while it's off the model, however long that is, from any side" {
   set_time_limit(120s)
   tab = raise_by_way_of_sky(each(0, 24, 180), each(0s, 1s))
-  rises = planner.saved_scheme(tab, :blackrigg)
-    .design_on(:made_up(:blackrigg)).plots
-    .map(plot => plot.rise())
+  rises =
+    saved_scheme(tab, :blackrigg).design_on(:made_up(:blackrigg)).plots.map(plot => plot.rise())
   expect rises[cell_at(2, 27)] == 100 and rises[cell_at(45, 17)] == 100 and rises.sum() == 200
 
   // It's still one stroke.
   tab.click("Undo")
   expect tab.is_disabled("Undo")
+}
+
+// There's something for every tool to do along row 26: a bump, a lock and a closure.
+fn model_with_marks() -> BrowserTab {
+  var design = Site.blackrigg.surveyed(), heights = design.heights()
+  heights[cell_at(5, 26)] += 50
+  design.reshape(heights)
+  design.set_locked(cell_at(6, 26), true)
+  design.set_closed(cell_at(7, 26), true)
+  tab = open_design(:blackrigg, design)
+  tab.click("3D model")
+  tab
+}
+
+test "with any tool, a stroke from the sky does what one from its first ground would" {
+  set_time_limit(180s)
+  tab = model_with_marks()
+  before = saved_scheme(tab, :blackrigg)
+  for tool in Tool.all {
+    tab.press_in(css(".board"), "{Int(tool) + 1}")
+    var results = [copy before, copy before]
+    for i, begins_in_sky in [true, false] {
+      // The brush rests on the summit, whose height and place have no part in the stroke.
+      point_on_model(tab, cell_at(15, 13), 24)
+      if begins_in_sky {
+        tab.point_at(css(".board"), 8.0, 8.0)
+        tab.pointer_down()
+        wait(1s)
+      }
+
+      point_on_model(tab, cell_at(3, 26), 24)
+      if not begins_in_sky { tab.pointer_down() }
+      point_on_model(tab, cell_at(9, 26), 24)
+      tab.pointer_up()
+      results[i] = saved_scheme(tab, :blackrigg)
+      expect tab.is_enabled("Undo")
+      tab.click("Undo")
+      expect tab.is_disabled("Undo")
+    }
+
+    expect results[0] == results[1] and results[0] != before
+  }
+}
+
+// A finger doesn't hover, so nothing comes before its press to say that it's off the ground.
+test "a finger that's held in the sky paints nothing until it reaches the ground" {
+  tab = open_tab("/")
+  tab.click("3D model")
+  tab.type("Width", "0")
+  tab.finger_down(css(".board"), 8.0, 8.0)
+  wait(1s)
+  expect text_of(tab, ".dug .amount") == "0 m³"
+  tab.finger_move(css(".board"), summit(tab).x, summit(tab).y)
+  tab.finger_up()
+  expect text_of(tab, ".readout strong, #change") == "D4 · Spoil | Cut 1.00 m"
 }
 
 // Where a point is on the board. Its height is above the least that the site may be designed to.
