@@ -15,7 +15,7 @@ It's written in Stet, whose pages are experimental, and has only been tried in C
 2. **Lock** ground to keep its height, and **Close** ground to keep trucks off it.
 3. Dig as much as you fill, allowing for compaction. **Balance earth** makes up the difference.
 4. Pick a haul from the list to trace it on the map, or download the list as CSV. The table keeps the column and direction that you sort it by, through every change of design, slider or site, until you choose another or reload. The CSV keeps its own order.
-5. Open the **3D model** to turn the site, paint on it, or play the change from survey to design.
+5. Open the **3D model** to turn the site, paint on it, or play the change from survey to design. A stroke that begins in its sky or its blank part paints from the first ground that it reaches, and Level takes that ground's height.
 6. **Download design** writes the finished levels as an ASCII grid, to lie exactly over the survey. **Open design** puts such a file's heights back on the site, and works out its hauls.
 
 Your work on each site is saved in the browser, and its tabs share it. A tab that missed another's change to a site gives up its own, and says so. Help lists the keys.

@@ -6,7 +6,7 @@ import ./studio
 pub var brush = Brush { tool: :lower, radius: 3, strength: 100 }
 pub var cursor: Cell = cell_at(15, 13)
 
-// On the model, a stroke can pass through the sky, where it paints nothing.
+// On the model, a stroke can begin in the sky or pass through it, where it paints nothing.
 var is_off_ground = false
 
 pub fn choose(tool: Tool) {
@@ -17,10 +17,11 @@ pub fn choose(tool: Tool) {
 pub fn set_radius(radius: Radius) { @brush.radius = radius }
 pub fn set_strength(strength: Strength) { @brush.strength = strength }
 
-pub fn press(cell: Cell) {
-  (@cursor, @is_off_ground) = (cell, false)
-  @brush.level = none
-  dab(cell)
+// `cell` is none if the stroke begins off the model.
+pub fn press(cell: Cell?) {
+  (@brush.level, @is_off_ground) = (none, true)
+  studio.begin_stroke()
+  move_to(cell else return)
 }
 
 // A stroke that begins off site has no level until it reaches some ground.

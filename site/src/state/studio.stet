@@ -133,9 +133,12 @@ fn save() -> ignorable Bool {
   is_kept
 }
 
-// The first dab begins a stroke.
-pub fn dab(brush: Brush, cell: Cell) {
+pub fn begin_stroke() {
   if @before_stroke is none { @before_stroke = @design }
+}
+
+pub fn dab(brush: Brush, cell: Cell) {
+  begin_stroke()
   brush.dab(edit @design, cell)
 }
 

@@ -13,7 +13,7 @@ pub view Board(children: view()) {
   fn press(event: PointerEvent) {
     if event.button != 0 or studio.is_painting { return }
     @holder = event.id
-    painting.press(cell_under(event) else return)
+    painting.press(cell_under(event))
   }
 
   fn follow(event: PointerEvent) {
