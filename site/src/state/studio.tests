@@ -279,3 +279,21 @@ test "the planner is told even if there's no telling which site was damaged" {
   tab.reload()
   expect text_of(tab, "[role=alert]").starts_with("Some of your saved work couldn't be read.")
 }
+
+test "a save that's cut short names the site that it ends in, and warns of any after that" {
+  set_time_limit(120s)
+  tab = open_tab("/")
+  for site in Site.all {
+    tab.type("Site", site.title)
+    tab.click("Ease slopes")
+  }
+
+  whole = tab.stored(:local, "regrading") else ""
+  tab.store(:local, "regrading", whole.first_bytes(whole.size / 2))
+  tab.reload()
+  expect text_of(tab, "[role=alert]")
+    == "Your saved work on Wheal Prosper couldn't be read, so it's shown as it was surveyed. Other sites may have lost their work too."
+
+  tab.type("Site", "Blackrigg Bing")
+  expect text_of(tab, "#slopes .badge") == "None too steep"
+}
