@@ -22,7 +22,7 @@ Your work on each site is saved in the browser, and its tabs share it. A tab tha
 
 If the browser has no room for a change, it stays on the page, which warns you each time, even if you've dismissed the warning before. The first change after there's room saves all of the tab's work, and keeps what other tabs have saved. Choosing or removing a site counts as a change. If another tab has changed one of those sites meanwhile, this tab gives up its work on that site alone, and says so until you dismiss the message.
 
-A damaged save costs only the site that's damaged, and the page says which. A made-up site goes back to its survey, and the next change moves the damaged text to the key `regrading.unread`. A site of your own is left out of the list, and stays in the browser, with its name taken, until you discard it.
+A damaged save costs only the sites whose work was in the damaged part, and the page names each one that it can tell has lost work. The made-up sites share a save, so if that's cut short, or loses a stretch, there may be no way to tell whether the rest had any work in it. The page then adds that other sites may have lost theirs. A made-up site goes back to its survey, and the next change moves the damaged text to the key `regrading.unread`. A site of your own is left out of the list, and stays in the browser, with its name taken, until you discard it.
 
 **Start again** asks first. Then it takes your locks and closures off and restores the survey, even on ground that you'd locked. Redo repeats that without asking.
 
@@ -57,6 +57,7 @@ A design that's downloaded, and opened on a fresh copy of its site, has the same
 - The file of a survey or a design is UTF-8 or ASCII text of at most 20 MB. Its numbers are read to 18 decimal places. No one value is over 1,000,000 m from sea level, and its north-west corner's coordinates are within 10¹² m of 0.
 - A survey's boundary is between -9,800 m and 100,000 m high, so that no design can reach -9999 m, which means no data.
 - Each of your own sites takes about 40 KB of the 5 MB or so that a browser gives the page.
+- The page can't name a made-up site that a damaged save has no trace of, and only says that other sites may have lost their work. Nor can it notice damage that leaves a well-formed save, such as one digit changed for another.
 - Undo doesn't outlast a change of site.
 - A browser that's killed may lose the last minute's work.
 

@@ -35,7 +35,7 @@ test "a bad value costs only its own site, and names it" {
   site = Site.all[each(0..3)]
   start = "[\"{site.name}\",\{\"heights\":["
   text = json.encode(saved).replace(start, start + each("99999,", "25O", "null,", "}", "\"", "]"))
-  var expected = Saved { ..saved, lost: [site] }
+  var expected = Saved { ..saved, lost: Loss { sites: [site], may_be_more: false } }
   expected.schemes.swap_remove(site)
   expect salvage(text) == expected
 }
