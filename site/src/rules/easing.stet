@@ -40,17 +40,7 @@ pub fn ease(edit design: Design, limit: Limit) {
 
   room = Room(design.plots, limit)
   eased = room.trimmed(slumped(room.terms))
-  prove every a: Cell {
-    every b in neighbors[a] {
-      neighbors[b].has(a)
-        and allowed_drop(a, b, limit) == allowed_drop(b, a, limit)
-        and (not design.plots[a].is_on_site()
-          or not design.plots[b].is_on_site()
-          or (eased[a] - eased[b]).abs()
-            <= max(allowed_drop(a, b, limit), drop_between(design.plots[a], design.plots[b])))
-    }
-  }
-
+  proof room.terms.spoil_no_slope(eased)
   design.reshape(useful_changes(room.terms, eased))
 }
 
@@ -176,6 +166,7 @@ fn useful_changes(terms: Terms, after: [Height]) -> List<Height> {
     result[cell] == terms.plots[cell].height or result[cell] == after[cell]
   }
 
+  // Each slope is as it was, or as it is in `after`.
   claim every a: Cell {
     every b in neighbors[a] {
       (result[a] == after[a] and result[b] == after[b])
@@ -218,15 +209,8 @@ fn useful_changes(terms: Terms, after: [Height]) -> List<Height> {
     waiting.extend(neighbors[cell])
   }
 
-  prove every a: Cell {
-    every b in neighbors[a] {
-      neighbors[b].has(a)
-        and allowed_drop(a, b, limit) == allowed_drop(b, a, limit)
-        and ((heights[a] == after[a] and heights[b] == after[b])
-          or (heights[a] == before[a].height and heights[b] == before[b].height))
-    }
-  }
-
+  // A cell that's mended stays so, since no patch that eased one of its slopes has been dropped.
+  proof grid.are_mutual(neighbors)
   prove every cell: Cell {
     if is_mended[cell] { is_made_safe(cell, before, after, limit) }
   }

@@ -35,19 +35,18 @@ pub fn are_neighbors(a: Cell, b: Cell) -> Bool {
 }
 
 // Each cell is a neighbor of its own neighbors.
-type Neighbors = List<List<Cell>> where it.size == cell_count and are_mutual(it)
-
-fn are_mutual(lists: [List<Cell>]) -> Bool {
-  require lists.size == cell_count
-
-  for cell in 0..cell_count {
-    if not lists[cell].all(other => lists[other].has(cell)) { return false }
+pub type Neighbors = List<List<Cell>>
+  where it.size == cell_count and every a in 0..cell_count {
+    every b in it[a] { it[b].has(a) }
   }
 
-  true
-}
-
 pub const neighbors: Neighbors = List.filled_by(cell_count, cell => find_neighbors(cell))
+
+pub proof fn are_mutual(lists: Neighbors) {
+  claim every a: Cell {
+    every b in lists[a] { lists[b].has(a) and step_meters(a, b) == step_meters(b, a) }
+  }
+}
 
 // Those that share a side come first.
 fn find_neighbors(cell: Cell) -> List<Cell> {

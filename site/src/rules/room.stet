@@ -28,6 +28,21 @@ pub spec fn Terms.are_met(self, heights: [Height]) -> Bool {
   heights.size == cell_count and every cell: Cell { @are_met_at(heights, cell) }
 }
 
+// Heights that meet the terms leave each slope within the limit, or no steeper than it was.
+pub proof fn Terms.spoil_no_slope(self, heights: [Height]) {
+  require @are_met(heights)
+  claim every a: Cell {
+    every b in neighbors[a] {
+      if @plots[a].is_on_site() and @plots[b].is_on_site() {
+        (heights[a] - heights[b]).abs()
+          <= max(allowed_drop(a, b, @limit), drop_between(@plots[a], @plots[b]))
+      }
+    }
+  }
+
+  grid.are_mutual(neighbors)
+}
+
 pub spec fn Terms.are_held(self, heights: [Height]) -> Bool {
   heights.size == cell_count and every cell: Cell {
     if is_held(@plots[cell]) { heights[cell] == @plots[cell].height }
@@ -40,7 +55,8 @@ spec fn is_under(low: [Height], high: [Height]) -> Bool {
     and every cell: Cell { low[cell] <= high[cell] }
 }
 
-// Terms that can be met, and how high each cell could be under them.
+// Terms that can be met with the held cells where they are, and how high each cell could be under
+// them.
 pub type Room { pub readonly terms: Terms, ceilings: List<Height> }
   claim @terms.are_met(@ceilings) and @terms.are_held(@ceilings)
 
@@ -52,15 +68,9 @@ pub fn Room.new(plots: [Plot], limit: Limit) -> Room {
   steep = steep_cells(plots, limit)
   terms = Terms { plots, limit, may_stay_steep: steep }
   heights: List<Height> = plots.map(plot => plot.height)
-  prove every a: Cell {
-    every b in neighbors[a] {
-      neighbors[b].has(a)
-        and allowed_drop(a, b, limit) == allowed_drop(b, a, limit)
-        and (drop_between(plots[a], plots[b]) <= allowed_drop(a, b, limit)
-          or (steep[a] and steep[b]))
-    }
-  }
 
+  // The ground as it is meets these first terms, since a steep slope has a steep cell at each end.
+  proof grid.are_mutual(neighbors)
   var room = Room { terms, ceilings: terms.capped(terms.held_or(max_height), heights) }
 
   // A cell's floor can only rise as more is asked, so these stay true.
@@ -77,6 +87,7 @@ pub fn Room.new(plots: [Plot], limit: Limit) -> Room {
 
 const every_cell: List<Cell> = List.filled_by(cell_count, cell => cell)
 
+// Asks for this cell to be safe too, unless that would take some cell under its floor.
 fn Room.try_to_include(edit self, cell: Cell, floors: [Height]) {
   proved require @terms.are_held(floors) and is_under(floors, @ceilings)
   claim @terms.plots == old @terms.plots and @terms.limit == old @terms.limit
@@ -127,12 +138,14 @@ fn Terms.capped(self, heights: [Height], floors: [Height]) -> List<Height> {
   claim @are_met(result) and is_under(floors, result) and is_under(result, heights)
 
   lower = @lowered(heights, floors, every_cell)
+
+  // This shows that the panic can't happen.
   prove lower is not none
   lower else panic("the floors meet the terms, so nothing has to go under them")
 }
 
-// Lowers each cell just until it isn't too far above any of its neighbors, of which only `lows` can
-// be too low at first. It's none if a cell would have to go under its floor.
+// Lowers each cell just until it isn't too far above any of its neighbors. At first, only those
+// beside `lows` can be. It's none if a cell would have to go under its floor.
 fn Terms.lowered(
   self,
   take heights: List<Height>,
@@ -154,7 +167,6 @@ fn Terms.lowered(
 
     next += 1
     for i, other in neighbors[cell] {
-      invariant is_under(floors, heights) and is_under(heights, old heights)
       invariant every it: Cell {
         it == cell or waiting[next..].has(it) or @are_met_at(heights, it)
       }
