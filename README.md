@@ -93,7 +93,7 @@ These rules are proved of the calculations, in the files named. What lies around
 - **An accepted survey keeps each cell's height, and which cells are off site.** A design on it can go 50 m each way from the midpoint, and can never reach -9999 m, which means no data (`survey.stet`, `ascii_grid.stet`). Averaging a file's values into cells, and which surveys are accepted, are only tested.
 - **Once a design's file has been read, it's accepted if each coordinate of its corner is within 1 mm of the site's and every cell is in range, and otherwise refused.** Each unlocked cell takes the file's height, if it gives one, and the count of changed cells is right. The survey, locks and closures don't change (`overlay.stet`). Working out the file's corner and its cells' heights, and the count of locked cells, are only tested.
 - **Any design's heights, put on a fresh copy of its site, give the same height in every cell** (`overlay.stet`). That they survive the trip through a downloaded file is only tested.
-- **A design that's rebuilt from its saved record has the same heights, locks and closures.** A change can't replace that record if it differs from the one that the tab says it began with (`saved.stet`). That your work reaches the browser's storage, and that tabs don't lose each other's, aren't proved.
+- **A design that's rebuilt from its saved record has the same heights, locks and closures.** A change can't replace that record if it differs from the one that the tab says it began with (`saved.stet`). When a tab takes in another's save of the made-up sites, it takes each site that the other changed, keeps its own work on the rest, and lists just the sites whose unsaved work that costs. That your work reaches the browser's storage, that the page says when it doesn't, and that tabs don't lose each other's, aren't proved.
 - **A new site gets a name that isn't in use, and removing a site erases only its own entry in the browser** (`places.stet`, `shelf.stet`). Finding the names in use, and that no two sites share an entry, are only tested.
 
 ## What's checked on every run
@@ -105,12 +105,13 @@ These rules are proved of the calculations, in the files named. What lies around
 - The solver passes its check and agrees with the one in Stet's graph library, on generated designs up to whole sites with long fences and cut-off areas. That one isn't used by the page, since it doesn't give its prices.
 - The table, the CSV and the arrows show all of a whole site's plan, and no arrow is drawn over closed ground. The table keeps its order through each kind of change.
 - Locks hold through mixed sessions of strokes, opened designs, Escape, Undo, Redo, changes of site and reloads, in which the page shows and saves what a plain model has (`session.tests`). Each kind of change survives a reload, and two tabs share their work. No change writes over a save that its tab missed, though the browser can't keep apart two that are milliseconds from each other.
+- While storage fills and empties under two tabs, each change is saved or the page says that it wasn't, as a plain model has it (`saving.tests`). Wherever the made-up sites' save is cut short or blanked, each site comes back exactly, is named, or is covered by the warning about other sites.
 - A design that's downloaded and opened as a survey has the same heights at the same place, even at the limits. Each cell has what a plain average of its square meters gives, and each fault in a file has its own reason.
-- A downloaded file, opened as a design on a fresh copy of its site, gives the same design, even at the limits. An opened design is one step of Undo, is saved and shared, and leaves the sliders and other sites' work alone. A refused one changes nothing. That a file can't land on a site that took its own site's place, while it was being chosen or read, was only tried by hand.
+- A downloaded file, opened as a design on a fresh copy of its site, gives the same design, even at the limits. A file never moves its site's corner. An opened design is one step of Undo, is saved and shared, and leaves the sliders and other sites' work alone. A refused one changes nothing. That a file can't land on a site that took its own site's place, while it was being chosen or read, was only tried by hand.
 - Opening, refusing or removing a survey leaves other sites' work alone. No kind of change brings a removed site back or lands on the next one, even in a tab that missed the removal. A damaged site costs only itself, and earlier saves still open.
 - No slope to a cell that's off site counts, and smoothing, easing, balancing and the drawings take no height from one.
 - While there's no plan, as during a stroke, the ledger has the surplus and shortage that the plan will.
-- Which cells are too steep, and what each brush does.
+- Which cells are too steep, and what each brush does. On the model, a stroke from the sky does what one from its first ground would.
 - Easing and balancing follow the sliders, and together they finish each site. Locked or closed ground can make either impossible, but easing finds safe slopes wherever it leaves room, and the page says if any stay too steep. No cell that it leaves too steep could be made safe without making another slope worse, so easing again moves nothing. Another choice of cells might make more of them safe.
 - A slope that stays within the limit makes no difference to easing, even beside a slump, and a bump on a finished design moves few cells.
 - All that the page shows, including the marks on locked and closed ground, and that it never shows hauls for an earlier design.
@@ -119,4 +120,4 @@ These rules are proved of the calculations, in the files named. What lies around
 
 In site/src, rules/ has the rules and their proofs, state/ what the planner has done, picture/ the geometry of the drawings, and views/ the markup.
 
-It uses Stet's look, data table, dialogs, tabs, toasts, shortcuts, icons, undo and the file button of uploads. It leaves out the list of uploads, since nothing is sent anywhere; extra/zoomable, whose drag pans where this page's has to paint; extra/panes, since the columns have to stack on a phone; and tooltips and menus, since every control shows its own name and the choice of site is a plain select.
+It uses Stet's look, data table, dialogs, tabs, toasts, shortcuts, icons, undo and the file button of uploads. It leaves out the list of uploads, since nothing is sent anywhere; extra/zoomable, whose drag pans where this page's has to paint; extra/panes, since the columns have to stack on a phone; and tooltips and menus, since every control shows its own name and the choice of site is a plain select. The warning that a change wasn't saved is neither a toast nor a storage slot's own notice, since it has to come back with each refused change and go when there's room.
