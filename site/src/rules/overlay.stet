@@ -91,6 +91,12 @@ pub proof fn comes_back(design: Design, site: Place, levels: [Int?]) {
 
   claim on_fresh_copy(levels, site) is some(opened)
     and every cell, plot in opened.plots { plot.height == design.plots[cell].height }
+
+  // The cells that the levels can't move are the ones that no design can.
+  prove every cell, found in site.surveyed().plots {
+    found.touches_off_site == design.plots[cell].touches_off_site
+      and (not found.is_locked or found.height == design.plots[cell].height)
+  }
 }
 
 // It's none if the levels are refused.
