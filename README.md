@@ -58,7 +58,12 @@ A design that's downloaded, and opened on a fresh copy of its site, has the same
 - A survey's boundary is between -9,800 m and 100,000 m high, so that no design can reach -9999 m, which means no data.
 - Each of your own sites takes about 40 KB of the 5 MB or so that a browser gives the page.
 - The page can't name a made-up site that a damaged save has no trace of, and only says that other sites may have lost their work. Nor can it notice damage that leaves a well-formed save, such as one digit changed for another.
-- Undo doesn't outlast a change of site.
+- Undo keeps 100 steps. It doesn't outlast a change of site, and another tab's change to the same site's ground empties it.
+- A design opens on any site with the same corner, and the made-up sites share one.
+- `-nan` is refused.
+- A swipe on the map paints and doesn't scroll, even where the map fills a phone's screen. A brush that's held off the map goes on working at its edge.
+- A reload shows the site that any tab chose last.
+- Balance earth can need several presses where closed ground has been reshaped.
 - A browser that's killed may lose the last minute's work.
 
 ## How it measures
