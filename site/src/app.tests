@@ -39,6 +39,16 @@ test "a brush that's held goes on digging, and Escape takes the whole stroke bac
   expect tab.is_disabled("Undo")
 }
 
+test "a brush that's held off the map goes on working at its edge" {
+  tab = open_tab("/")
+  point(tab, 40, 16)
+  tab.pointer_down()
+  point(tab, 55, 16)
+  dug = text_of(tab, ".dug .amount")
+  wait(1s)
+  expect text_of(tab, ".dug .amount") != dug and text_of(tab, ".readout strong").starts_with("L5")
+}
+
 test "Undo in the middle of a stroke ends it" {
   tab = open_tab("/")
   paint(tab, "Lower", [(15, 13)])

@@ -93,6 +93,13 @@ test "a survey's nan is off site if its header says so, and is refused if not" {
   expect site_shown(tab) == "tip" and text_of(tab, ".readout") == "B1 · Off site"
 }
 
+test "-nan is refused, even where nan means no data" {
+  file = grid_file(3, 3, 10, (x, y) => if (x, y) == (2, 2) { "-nan" } else { "250" })
+  tab = own_site("a.asc", file.replace("cellsize 10", "cellsize 10\nNODATA_value nan"))
+  expect text_of(tab, "[role=alert]")
+    == "a.asc wasn't opened. On line 9 it has “-nan”, which isn't a number."
+}
+
 test "a file that isn't text is refused, and the reason can be dismissed" {
   tab = open_tab("/")
   tab.add_file("tip.tif", "image/tiff", [0x49, 0x49, 0x2a, 0xff, 0xfe])
@@ -262,6 +269,18 @@ test "a finished design opens on its site after starting again, and downloads th
   expect text_of(tab, ".report .badge") == "None too steep | Balanced to within 1%"
   for button in ["Download design", "Download CSV"] { tab.click(button) }
   expect tab.downloads()[2..] == tab.downloads()[..2]
+}
+
+test "one made-up site's design opens on another, since they share a corner" {
+  set_time_limit(120s)
+  tab = open_tab("/")
+  for button in ["Ease slopes", "Balance earth", "Download design"] { tab.click(button) }
+  tab.type("Site", "Cwm Du")
+  expect open_design_file(tab, "b.asc", tab.downloads()[0].text())
+    == "b.asc changed 1,203 cells. 333 locked cells kept their heights."
+  tab.click("Undo")
+  wait(1s)
+  expect text_of(tab, ".report .badge") == "487 cells too steep | Nothing moved yet"
 }
 
 test "a design moves no locked cell, and leaves the marks and the sliders as they are" {

@@ -2,7 +2,7 @@ import test_tabs { BrowserTab, css, open_tab, wait }
 import ../planner {
   Change, change_at, key_of, make_change, open_survey, own_site, paint, point, site_shown, text_of,
 }
-import ../rules/surveys { notched, tip }
+import ../rules/surveys { grid_file, notched, tip }
 
 with test_tabs
 
@@ -36,6 +36,15 @@ test "an own site is shared between tabs, outlasts a reload, and can be started 
   expect change_at(other, 1, 1) == "Unchanged" and text_of(other, "#height") == "Height 254.00 m"
   tab.click("Undo")
   expect change_at(other, 1, 1) == "Cut 1.00 m"
+}
+
+test "own sites are listed after the made-up ones, in the order of their characters' codes" {
+  set_time_limit(120s)
+  tab = open_tab("/")
+  for name in ["alpha.asc", "Zed.asc", "tip 2.asc", "tip 10.asc"] { open_survey(tab, name, tip) }
+  expect List.filled_by(3, i => tab.name_of(css(".masthead option:nth-child({i + 1})")))
+    == ["Blackrigg Bing", "Wheal Prosper", "Cwm Du"]
+  expect own_names(tab) == ["Zed", "alpha", "tip 10", "tip 2"]
 }
 
 test "removing a site asks first, moves every tab off it, and spares the other sites" {
@@ -157,6 +166,29 @@ test "work that a full device refuses is saved with the next change on either ki
   expect tab.count(css(".notice")) == 0
   tab.reload()
   tab.type("Site", first)
+  expect change_at(tab, 1, 1) == "Cut 1.00 m"
+}
+
+test "each kind of site has its own warning, and only the made-up sites' can be dismissed" {
+  set_time_limit(120s)
+  warning = "Your changes couldn't be saved on this device."
+  tab = own_site("level.asc", grid_file(5, 4, 10, (_, _) => "250"))
+  tab.set_storage_full(true)
+  paint(tab, "Lower", [(1, 1)])
+  expect tab.texts(css("[role=alert]")) == [warning] and not tab.is_visible("Dismiss")
+
+  tab.type("Site", "Cwm Du")
+  paint(tab, "Lower", [(9, 9)])
+  expect tab.texts(css("[role=alert]")) == [warning, warning]
+  tab.click("Dismiss")
+  expect tab.texts(css("[role=alert]")) == [warning] and not tab.is_visible("Dismiss")
+
+  tab.set_storage_full(false)
+  paint(tab, "Lower", [(9, 20)])
+  expect tab.count(css("[role=alert]")) == 0
+  tab.reload()
+  for row in [9, 20] { expect change_at(tab, 9, row) == "Cut 1.00 m" }
+  tab.type("Site", "level")
   expect change_at(tab, 1, 1) == "Cut 1.00 m"
 }
 

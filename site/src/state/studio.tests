@@ -40,6 +40,33 @@ test "each kind of change is saved by itself, with no later one to save it" {
   expect_saved(tab, () => tab.click("Clear my work"))
 }
 
+test "Undo keeps the last 100 steps" {
+  set_time_limit(300s)
+  tab = open_tab("/")
+  tab.type("Width", "0")
+  paint(tab, "Lower", [(9, 9)])
+  for column in 3..=12 {
+    point(tab, column, 26)
+    for _ in 0..10 {
+      tab.pointer_down()
+      tab.pointer_up()
+    }
+  }
+
+  for _ in 0..100 { tab.click("Undo") }
+  expect tab.is_disabled("Undo") and text_of(tab, ".dug .amount") == "100 m³"
+  expect change_at(tab, 3, 26) == "Unchanged" and change_at(tab, 9, 9) == "Cut 1.00 m"
+}
+
+test "a reload shows the site that any tab chose last" {
+  (tab, other) = (open_tab("/"), open_tab("/"))
+  tab.type("Site", "Wheal Prosper")
+  other.type("Site", "Cwm Du")
+  expect tab.value("Site") == "prosper"
+  tab.reload()
+  expect tab.value("Site") == "cwm_du"
+}
+
 test "a stroke that isn't finished isn't saved" {
   tab = open_tab("/")
   point(tab, 15, 13)
@@ -271,6 +298,26 @@ test "a damaged made-up site costs only itself, before the next change and after
   tab.reload()
   expect change_at(tab, 9, 9) == "Fill 1.00 m" and change_at(tab, 9, 20) == "Cut 1.00 m"
   expect tab.stored(:local, "regrading.unread") == damaged
+}
+
+test "two damaged sites are both named, and the one between them keeps its work" {
+  set_time_limit(120s)
+  tab = open_tab("/")
+  tab.type("Width", "0")
+  for site in Site.all {
+    tab.type("Site", site.title)
+    paint(tab, "Lower", [(9, 9)])
+  }
+
+  for start in [`["blackrigg",{"heights":[`, `["cwm_du",{"heights":[`] {
+    tab.store(:local, "regrading", tab.stored(:local, "regrading")?.replace(start, start + "O"))
+  }
+
+  tab.reload()
+  expect text_of(tab, "[role=alert]")
+    == "Your saved work on Blackrigg Bing and Cwm Du couldn't be read, so they're shown as they were surveyed."
+  tab.type("Site", "Wheal Prosper")
+  expect change_at(tab, 9, 9) == "Cut 1.00 m"
 }
 
 test "the planner is told even if there's no telling which site was damaged" {

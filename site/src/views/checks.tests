@@ -1,10 +1,12 @@
 import test_tabs { BrowserTab, css, open_tab, wait }
-import ../planner { change_at, marked, own_site, paint, point, saved_scheme, small_job, text_of }
+import ../planner {
+  change_at, marked, open_design_file, own_site, paint, point, saved_scheme, small_job, text_of,
+}
 import ../rules/balancing
 import ../rules/earthworks { Compaction }
 import ../rules/easing
 import ../rules/fields { moved_cells }
-import ../rules/grid { column_of, row_of }
+import ../rules/grid { cell_at, column_of, row_of }
 import ../rules/sites { Site }
 import ../rules/slopes { Limit }
 import ../rules/surveys { grid_file }
@@ -211,4 +213,41 @@ test "easing one bump leaves the rest of a finished design as it was" {
   }
 
   expect text_of(tab, ".report .badge") == "None too steep | Balanced to within 1%"
+}
+
+test "where there's room to mend only one end of a slope, easing mends the gentler" {
+  set_time_limit(120s)
+  (middle_row, left_steep, changes) = each(
+    ("257.9 255 253 250", [2, 3], ["Fill 0.50 m", "Unchanged"]),
+    ("258 255 253 250.1", [0, 1], ["Unchanged", "Cut 0.50 m"]),
+  )
+  tab = own_site("slope.asc", grid_file(4, 3, 10, (x, y) => {
+    if y == 1 { middle_row.words().list()[x] } else { "{257 - 2 * x}" }
+  }))
+
+  expect text_of(tab, "#slopes .badge") == "4 cells too steep"
+  tab.click("Ease slopes")
+  expect marked(tab, "steep") == left_steep.map(column => cell_at(column, 1))
+  expect change_at(tab, 1, 1) == changes[0] and change_at(tab, 2, 1) == changes[1]
+}
+
+test "a mound that's been closed takes three presses of Balance earth" {
+  set_time_limit(120s)
+  tab = own_site("level.asc", grid_file(48, 32, 10, (_, _) => "250"))
+  mound = grid_file(48, 32, 10, (x, y) => {
+    ring = max((x - 20).abs(), (y - 15).abs())
+    "{max(2560 - 15 * ring, 2500)}e-1"
+  })
+
+  expect open_design_file(tab, "mound.asc", mound) == "mound.asc changed 49 cells."
+  tab.type("Width", "6")
+  paint(tab, "Close", [(20, 15)])
+  for shortage in ["12,600 m³", "4,400 m³", "300 m³"] {
+    wait(1s)
+    expect text_of(tab, ".shortage .amount") == shortage
+    tab.click("Balance earth")
+  }
+
+  wait(1s)
+  expect text_of(tab, "#earth .badge") == "Nothing moved yet"
 }
