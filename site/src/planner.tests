@@ -69,7 +69,7 @@ pub fn small_job() -> BrowserTab {
 }
 
 // Opens the page as if this design had been saved on an earlier visit, and waits for its hauls.
-pub fn open_design(site: Site, design: Design) -> BrowserTab {
+pub fn open_as_saved(site: Site, design: Design) -> BrowserTab {
   var kept = Saved { last_site: site }
   kept.schemes[site] = Scheme(design)
   tab = open_blank_tab()

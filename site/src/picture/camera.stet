@@ -2,7 +2,7 @@
 import vectors { vec2 }
 import ../rules/design { max_height }
 import ../rules/grid { Cell }
-import ./outlines { cell_under, is_on_site, map_height, map_width, middle_of }
+import ./outlines { cell_under, is_on_map, map_height, map_width, middle_of }
 import ./relief { Point }
 
 const middle: Point = vec2(F64(map_width), F64(map_height)).scale(0.5)
@@ -55,7 +55,7 @@ pub fn Camera.pick(self, seen: Point, heights: [F64?]) -> Cell? {
     at = middle
       + @across.scale(offset.x)
       + @nearer().scale((offset.y + height * lift) / foreshortening)
-    if is_on_site(at) and heights[cell_under(at)] is some(ground) and ground >= height {
+    if is_on_map(at) and heights[cell_under(at)] is some(ground) and ground >= height {
       return cell_under(at)
     }
   }

@@ -12,11 +12,11 @@ pub fn middle_of(cell: Cell) -> Point {
   vec2(F64(column_of(cell)) + 0.5, F64(row_of(cell)) + 0.5).scale(F64(cell_meters))
 }
 
-pub fn is_on_site(at: Point) -> Bool {
+pub fn is_on_map(at: Point) -> Bool {
   0.0 <= at.x < F64(map_width) and 0.0 <= at.y < F64(map_height)
 }
 
-// A point that's off the site gives the nearest cell on its edge.
+// A point that's off the map gives the nearest cell on its edge.
 pub fn cell_under(at: Point) -> Cell {
   nearest_cell(
     at.x.to_int_clamped(0, map_width) / cell_meters,

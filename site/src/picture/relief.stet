@@ -4,7 +4,7 @@ import ../rules/design { Design }
 import ../rules/grid { cell_meters, columns, rows }
 import ./tints { Color }
 
-// Meters east and south of the site's north-west corner.
+// Meters east and south of the map's north-west corner.
 pub type Point = Vec2<F64>
 
 // The sun is in the north-west, as it is on most maps.

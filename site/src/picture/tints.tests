@@ -1,5 +1,5 @@
 import ../rules/design { Sample }
-import ../rules/fields { level_field }
+import ../rules/designs { level_field }
 import ../rules/grid { cell_at, cell_count }
 import ../rules/sites { Site }
 

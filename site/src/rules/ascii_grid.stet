@@ -58,7 +58,7 @@ pub proof fn is_never_no_data(design: Design, datum: Datum, cell: Cell) {
   claim true_height(design, datum, cell) != some(usual_no_data * 100)
 }
 
-pub fn read(text: Str) -> Survey fails Refusal {
+pub fn read_survey(text: Str) -> Survey fails Refusal {
   (levels, corner) = read_levels(text)
   Survey(levels, corner) catch unfit { fail Refusal { reason: explained(unfit) } }
 }

@@ -3,13 +3,13 @@ import ./grid { column_of, row_of }
 import ./surveys { grid_file, polder, tip }
 
 fn levels_in(text: Str) -> List<Int?> {
-  opened = read(text)
+  opened = read_survey(text)
   design = opened.surveyed()
   List.filled_by(cell_count, cell => true_height(design, opened.datum, cell))
 }
 
 fn reason_for(text: Str) -> Text {
-  _ = read(text) catch refusal { return refusal.reason }
+  _ = read_survey(text) catch refusal { return refusal.reason }
   "It opens."
 }
 
@@ -17,20 +17,21 @@ test "a grid's north-west corner goes at the top left, and what's beyond it is o
   levels = levels_in(tip)
   expect levels[48..54] == [250_00, 254_00, 250_00, 250_00, 250_00, none]
   expect levels[cell_at(3, 2)] == 249_10 and levels.count(it => it is not none) == 20
-  expect read(tip).corner == Corner { west: 305000 * meter, north: 201040 * meter }
+  expect read_survey(tip).corner == Corner { west: 305000 * meter, north: 201040 * meter }
 }
 
 test "a cell is the mean of its values, unless any is missing" {
   levels = levels_in(polder())
   expect levels[..2] == [none, -2_00] and levels[48..53] == [-2_00, -2_00, 1_02, -2_00, none]
-  expect read(polder()).corner == Corner { west: 1000_25 * centimeter, north: 2030 * meter }
+  expect read_survey(polder()).corner == Corner { west: 1000_25 * centimeter, north: 2030 * meter }
 }
 
 test "the header comes in any order, and any white space will do" {
   reordered =
     "CellSize 1e1\nYllCorner 2.01e5\n" + tip.replace("yllcorner 201000\ncellsize 10\n", "")
   spaced = tip.replace(each(" ", "\n"), each("\t", "\r", "\n\n", "  ", "\u{a0}", "\u{b}", "\u{c}"))
-  expect read(reordered) == read(tip) and read("\u{feff}" + spaced) == read(tip)
+  expect read_survey(reordered) == read_survey(tip)
+    and read_survey("\u{feff}" + spaced) == read_survey(tip)
 }
 
 test "no data is a number, however it's written, and is -9999 only if the header is silent" {
@@ -162,7 +163,7 @@ test "no word in any place makes the reader panic" (place: u8, other: Text, numb
 }
 
 fn written(text: Str) -> Text {
-  opened = read(text)
+  opened = read_survey(text)
   write(opened.surveyed(), opened.datum, opened.corner)
 }
 
@@ -197,5 +198,5 @@ test "a design that's opened as a survey has the same heights at the same place"
   file = write(design, first.datum, corner)
   expect levels_in(file)
     == List.filled_by(cell_count, cell => true_height(design, first.datum, cell))
-  expect read(file).corner == corner and written(file) == file
+  expect read_survey(file).corner == corner and written(file) == file
 }

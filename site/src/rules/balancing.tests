@@ -1,6 +1,6 @@
 import ./earthworks { Earthworks }
 import ./easing { ease }
-import ./fields { best_plan, field_with }
+import ./designs { best_plan, field_with }
 import ./grid { cell_at, rows }
 import ./sites { Site }
 import ./slopes { steep_cells }

@@ -1,4 +1,4 @@
-import ./fields { field_with, level_field }
+import ./designs { field_with, level_field }
 import ./grid { cell_at }
 
 const middle = cell_at(9, 9)

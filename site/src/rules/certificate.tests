@@ -1,5 +1,5 @@
 import ./earthworks { Earthworks, Volume }
-import ./fields { field_with }
+import ./designs { field_with }
 import ./flow
 import ./grid { cell_at }
 

@@ -1,6 +1,6 @@
 // A design is a new surface over a surveyed site. Only this file can write its plots, so a brush or
 // a saved file can do no more than propose heights to `reshape`.
-import ./grid { Cell, cell_count, is_boundary, neighbors }
+import ./grid { Cell, cell_count, is_on_map_edge, neighbors }
 
 pub const max_height = 10_000
 
@@ -43,7 +43,7 @@ pub spec fn Plot.is_reshaped_from(self, was: Plot) -> Bool {
 
 // The boundary is the map's edge, and all the ground that touches a cell that's off site.
 pub fn is_protected(cell: Cell, plot: Plot) -> Bool {
-  is_boundary(cell) or plot.touches_off_site or plot.cover.is_preserved
+  is_on_map_edge(cell) or plot.touches_off_site or plot.cover.is_preserved
 }
 
 pub type Design { pub readonly plots: List<Plot> } where plots.size == cell_count

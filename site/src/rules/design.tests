@@ -1,4 +1,4 @@
-import ./fields { field_with, field_without, level_field }
+import ./designs { field_with, field_without, level_field }
 import ./grid { cell_at }
 
 test "a lock holds a cell at its designed height, until it's taken off" {
@@ -40,8 +40,8 @@ test "a cell that's off site can't be changed, and the eight around it are bound
   for row in 3..=7 {
     for column in 3..=7 {
       plot = design.plots[cell_at(column, row)]
-      is_held = 4 <= column <= 6 and 4 <= row <= 6
-      expect plot.is_locked == is_held and (plot.rise() == 0) == is_held
+      must_stay = 4 <= column <= 6 and 4 <= row <= 6
+      expect plot.is_locked == must_stay and (plot.rise() == 0) == must_stay
       expect plot.is_closed == ((column, row) == (5, 5))
     }
   }

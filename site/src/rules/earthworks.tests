@@ -1,4 +1,4 @@
-import ./fields { best_plan, fence, field_with }
+import ./designs { best_plan, fence, field_with }
 import ./grid { Cell, cell_at, column_of, row_of }
 
 test "equal cut and fill fall short once the earth is compacted" {

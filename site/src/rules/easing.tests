@@ -1,7 +1,7 @@
 import ./balancing { balance }
 import ./brush { Brush }
 import ./design { Sample }
-import ./fields { field_with, level_field, moved_cells }
+import ./designs { field_with, level_field, moved_cells }
 import ./sites { Site }
 import ./slopes { steep_cells }
 

@@ -1,4 +1,5 @@
-// The site is a grid of square cells, numbered row by row from its north-west corner.
+// The map is a grid of square cells, numbered row by row from its north-west corner. A site may not
+// fill it, so a cell that's on the map can still be off site.
 
 pub const columns = 48
 pub const rows = 32
@@ -20,12 +21,12 @@ pub fn cell_at(column: Int, row: Int) -> Cell {
   row * columns + column
 }
 
-// A position that's off the site gives the nearest cell on its edge.
+// A position that's off the map gives the nearest cell on its edge.
 pub fn nearest_cell(column: Int, row: Int) -> Cell {
   cell_at(column.clamp(0, columns - 1), row.clamp(0, rows - 1))
 }
 
-pub fn is_boundary(cell: Cell) -> Bool {
+pub fn is_on_map_edge(cell: Cell) -> Bool {
   not (0 < column_of(cell) < columns - 1 and 0 < row_of(cell) < rows - 1)
 }
 

@@ -9,9 +9,9 @@ test "the end of one row doesn't touch the start of the next" {
   expect neighbors[cell_at(0, 0)].size == 3
 }
 
-test "the boundary is the outermost ring of cells" {
-  expect List.filled_by(cell_count, cell => is_boundary(cell)).count(it => it) == 2 * 48 + 2 * 30
-  expect is_boundary(cell_at(47, 9)) and not is_boundary(cell_at(46, 30))
+test "the map's edge is the outermost ring of cells" {
+  expect List.filled_by(cell_count, cell => is_on_map_edge(cell)).count(it => it) == 2 * 48 + 2 * 30
+  expect is_on_map_edge(cell_at(47, 9)) and not is_on_map_edge(cell_at(46, 30))
 }
 
 test "a line reaches its end with no gaps" (from: Cell, to: Cell) {

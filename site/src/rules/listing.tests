@@ -1,5 +1,5 @@
 import ./earthworks { Earthworks }
-import ./fields { best_plan, eased_and_fenced }
+import ./designs { best_plan, eased_and_fenced }
 import ./routes { meters_along }
 import ./sites { Site }
 

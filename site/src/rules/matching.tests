@@ -5,7 +5,7 @@ import ./brush { Brush, Tool }
 import ./design { Design }
 import ./earthworks { Compaction }
 import ./easing { ease }
-import ./fields { best_plan, fence, field_with }
+import ./designs { best_plan, fence, field_with }
 import ./grid { cell_at, cell_count, columns, rows }
 import ./routes { areas, meters_along }
 import ./sites { Site }

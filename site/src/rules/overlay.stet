@@ -49,7 +49,7 @@ pub fn Overlay.new(levels: [Int?], corner: Corner, site: Place) -> Overlay {
 }
 
 // How many cells got a new height, and how many more would have if they weren't locked.
-pub data Tally { changed: Int, held: Int }
+pub data Tally { changed: Int, locked: Int }
 
 pub fn Overlay.lay_on(self, edit design: Design) -> Tally {
   spec before = old design.plots
@@ -67,14 +67,14 @@ pub fn Overlay.lay_on(self, edit design: Design) -> Tally {
     if was.is_locked or not was.is_on_site() { design.plots[cell] == was }
   }
 
-  var tally = Tally { changed: 0, held: 0 }
+  var tally = Tally { changed: 0, locked: 0 }
   wanted = List.filled_by(cell_count, cell => @heights[cell] else design.plots[cell].height)
   for cell, plot in design.plots {
     invariant tally.changed == range_list(0, cell)
       .count(it => not before[it].is_locked and wanted[it] != before[it].height)
 
     if wanted[cell] == plot.height or not plot.is_on_site() { continue }
-    if plot.is_locked { tally.held += 1 } else { tally.changed += 1 }
+    if plot.is_locked { tally.locked += 1 } else { tally.changed += 1 }
   }
 
   design.reshape(wanted)

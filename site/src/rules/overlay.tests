@@ -1,4 +1,4 @@
-import ./ascii_grid { read, read_design, write }
+import ./ascii_grid { read_design, read_survey, write }
 import ./grid { cell_at, column_of, row_of }
 import ./places { OwnKey }
 import ./sites { Site }
@@ -9,7 +9,7 @@ fn own(survey: Survey) -> Place { :own(OwnKey { name: "own", id: "1" }, survey) 
 
 // What the file does to a fresh tip, and the true height that it leaves at (1, 1).
 fn on_tip(file: Str) -> (Tally, Int?) {
-  site = own(read(tip))
+  site = own(read_survey(tip))
   var design = site.surveyed()
   tally = read_design(file, site).lay_on(edit design)
   (tally, true_height(design, site.datum(), cell_at(1, 1)))
@@ -22,22 +22,22 @@ fn reason_for(file: Str) -> Text {
 
 test "a cell takes the file's mean, unless any part of it has no data or is beyond the file" {
   narrow = patch.replace("ncols 4", "ncols 3").lines()[..5].join("\n") + " 250".repeat(12)
-  expect on_tip(leveled()) == (Tally { changed: 2, held: 0 }, 252_00)
-  expect on_tip(patch) == (Tally { changed: 1, held: 0 }, 251_51)
+  expect on_tip(leveled()) == (Tally { changed: 2, locked: 0 }, 252_00)
+  expect on_tip(patch) == (Tally { changed: 1, locked: 0 }, 251_51)
   for file in [patch.replace("252.04", "-9999"), narrow] {
-    expect on_tip(file) == (Tally { changed: 0, held: 0 }, 254_00)
+    expect on_tip(file) == (Tally { changed: 0, locked: 0 }, 254_00)
   }
 }
 
 test "a design may be one cell, or less" {
-  (cellsize, south, held) = each((10, 201030, 1), (1, 201039, 0))
+  (cellsize, south, locked) = each((10, 201030, 1), (1, 201039, 0))
   file = "ncols 1 nrows 1 xllcorner 305000 yllcorner {south} cellsize {cellsize} 260"
-  expect on_tip(file) == (Tally { changed: 0, held }, 254_00)
+  expect on_tip(file) == (Tally { changed: 0, locked }, 254_00)
 }
 
-test "the boundary is held, and what's off site isn't counted" {
+test "the boundary is counted as locked, and what's off site isn't counted" {
   file = "ncols 6 nrows 5 xllcorner 305000 yllcorner 200990 cellsize 10" + " 260".repeat(30)
-  expect on_tip(file) == (Tally { changed: 6, held: 14 }, 260_00)
+  expect on_tip(file) == (Tally { changed: 6, locked: 14 }, 260_00)
 }
 
 test "the north-west corner has to be the site's, to within a millimeter" {
@@ -99,12 +99,12 @@ test "a file does what a plain model says, among locks, closures and earlier wor
     try values.get(cell % max(values.size, 1))
   })
 
-  var expected = copy design.plots, tally = Tally { changed: 0, held: 0 }
+  var expected = copy design.plots, tally = Tally { changed: 0, locked: 0 }
   for cell, edit plot in expected {
     height = given[cell] else continue
     if height == plot.height { continue }
     if plot.is_locked {
-      tally.held += 1
+      tally.locked += 1
     } else {
       (plot.height, tally.changed) = (height, tally.changed + 1)
     }
@@ -124,7 +124,7 @@ fn expect_round_trip(site: Place, changes: [(Cell, Height)]) {
 
   var fresh = site.surveyed()
   tally = read_design(write(design, site.datum(), site.corner()), site).lay_on(edit fresh)
-  expect fresh == design and tally.held == 0
+  expect fresh == design and tally.locked == 0
 }
 
 test "a downloaded design comes back on a fresh copy of a made-up site" (

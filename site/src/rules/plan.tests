@@ -1,4 +1,4 @@
-import ./fields { field_with }
+import ./designs { field_with }
 import ./grid { cell_at }
 
 const straight: List<Cell> = [cell_at(5, 5), cell_at(6, 5), cell_at(7, 5)]

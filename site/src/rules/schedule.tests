@@ -1,5 +1,5 @@
 import ./earthworks { Earthworks }
-import ./fields { best_plan, field_with }
+import ./designs { best_plan, field_with }
 import ./listing { as_csv }
 
 expect square_of(0).name() == "A1" and square_of(cell_count - 1).name() == "L8"

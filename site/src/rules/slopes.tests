@@ -1,4 +1,4 @@
-import ./fields { field_with, field_without }
+import ./designs { field_with, field_without }
 import ./grid { cell_at }
 
 fn steep_around_spike(rise: Int, limit: Limit) -> Int {

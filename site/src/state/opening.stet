@@ -41,7 +41,7 @@ fn text_in(file: File, kind: Str) -> Text fails Refusal {
 }
 
 fn add_site(name: Str, file: File) fails Refusal {
-  survey = ascii_grid.read(await text_in(file, "survey"))
+  survey = ascii_grid.read_survey(await text_in(file, "survey"))
   key = shelf.add(name, survey) else fail Refusal {
     reason: "This browser has no room to save it. Removing a site may make some.",
   }
@@ -64,6 +64,6 @@ fn lay_design(name: Str, file: File, site: Place) fails Refusal {
 
 fn outcome(name: Str, tally: Tally) -> Text {
   changed = if tally.changed == 0 { "no cells" } else { tally.changed.with_noun("cell", "cells") }
-  held = tally.held.with_noun("locked cell kept its height", "locked cells kept their heights")
-  "{name} changed {changed}." + if tally.held == 0 { "" } else { " {held}." }
+  kept = tally.locked.with_noun("locked cell kept its height", "locked cells kept their heights")
+  "{name} changed {changed}." + if tally.locked == 0 { "" } else { " {kept}." }
 }

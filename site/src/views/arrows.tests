@@ -2,9 +2,9 @@ import test_tabs { BrowserTab, css }
 import vectors { vec2 }
 import ../picture/outlines { cell_under, middle_of }
 import ../picture/relief { Point }
-import ../planner { open_design }
+import ../planner { open_as_saved }
 import ../rules/earthworks { Earthworks }
-import ../rules/fields { best_plan, eased_and_fenced }
+import ../rules/designs { best_plan, eased_and_fenced }
 import ../rules/grid { neighbors }
 import ../rules/plan { Haul }
 import ../rules/schedule { square_of }
@@ -68,7 +68,7 @@ test "each line's arrow follows its busiest route, and none is drawn over closed
   set_time_limit(120s)
   design = eased_and_fenced(:prosper)
   by_line = best_plan(Earthworks(design, 10)).hauls.group_by(line_name)
-  tab = open_design(:prosper, design)
+  tab = open_as_saved(:prosper, design)
   tab.click("Cut, fill and hauls")
   drawn = drawn_routes(tab, ".hauls")
   expect drawn.size > 50 and drawn.size == by_line.size

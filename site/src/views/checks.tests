@@ -5,7 +5,7 @@ import ../planner {
 import ../rules/balancing
 import ../rules/earthworks { Compaction }
 import ../rules/easing
-import ../rules/fields { moved_cells }
+import ../rules/designs { moved_cells }
 import ../rules/grid { cell_at, column_of, row_of }
 import ../rules/sites { Site }
 import ../rules/slopes { Limit }

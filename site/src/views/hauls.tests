@@ -1,9 +1,9 @@
 import test_tabs { BrowserTab, css, open_tab, wait }
 import ../planner {
-  Change, make_change, open_design, paint, point, saved_scheme, small_job, text_of,
+  Change, make_change, open_as_saved, paint, point, saved_scheme, small_job, text_of,
 }
 import ../rules/earthworks { Earthworks }
-import ../rules/fields as designs { best_plan, eased_and_fenced }
+import ../rules/designs { best_plan, eased_and_fenced }
 import ../rules/grid { cell_at }
 import ../rules/sites { Site }
 
@@ -56,7 +56,7 @@ test "a centimeter's haul, surplus and shortage are all listed" {
   design.reshape(heights)
   design.set_closed(cell_at(9, 26), true)
 
-  tab = open_design(:blackrigg, design)
+  tab = open_as_saved(:blackrigg, design)
   expect all_rows(tab) == ["A7 to B7 < 1 m³ 30 m", "Surplus at C7 < 1 m³", "Shortage at B7 < 1 m³"]
   tab.click("Download CSV")
   expect tab.downloads()[0].text().lines() == [
@@ -74,7 +74,7 @@ test "the table and the CSV have every line of a whole site's plan" {
   lines = lines_of(plan)
   expect lines.size > 100 and lines.any(line => line.item is :haul(_, _) and line.volume < 5_00)
 
-  tab = open_design(:prosper, design)
+  tab = open_as_saved(:prosper, design)
   expect all_rows(tab) == lines.map(line => {
     distance = line.distance.map(meters => " {meters} m") else ""
     "{line.name()} {cubic_meters(line.volume)}{distance}"

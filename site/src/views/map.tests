@@ -1,6 +1,6 @@
 import test_tabs { BrowserTab, css, open_tab }
 import ../planner { marked, own_site }
-import ../rules/grid { cell_at, is_boundary }
+import ../rules/grid { cell_at, is_on_map_edge }
 import ../rules/sites { Site }
 import ../rules/surveys { tip }
 
@@ -11,7 +11,7 @@ test "both maps mark the ground that the planner has locked or closed, until tha
   tab = open_tab("/")
   tab.click(each("Landform", "Cut, fill and hauls"))
   boundary = marked(tab, "locked")
-  expect boundary.has(cell_at(0, 12)) and boundary.all(is_boundary)
+  expect boundary.has(cell_at(0, 12)) and boundary.all(is_on_map_edge)
   expect marked(tab, "closed").is_empty()
 
   tab.type("Width", "0")

@@ -1,5 +1,5 @@
 import test_tabs { BrowserTab, TestColor, css, open_tab, wait }
-import ../planner { open_design, own_site, saved_scheme, text_of }
+import ../planner { open_as_saved, own_site, saved_scheme, text_of }
 import ../rules/brush { Tool }
 import ../rules/grid { cell_at }
 import ../rules/sites { Site }
@@ -124,7 +124,7 @@ fn model_with_marks() -> BrowserTab {
   design.reshape(heights)
   design.set_locked(cell_at(6, 26), true)
   design.set_closed(cell_at(7, 26), true)
-  tab = open_design(:blackrigg, design)
+  tab = open_as_saved(:blackrigg, design)
   tab.click("3D model")
   tab
 }

@@ -1,6 +1,6 @@
 import test_tabs { BrowserTab, wait }
-import ../planner { open_design, own_site, paint, point, text_of }
-import ../rules/fields { level_field }
+import ../planner { open_as_saved, own_site, paint, point, text_of }
+import ../rules/designs { level_field }
 import ../rules/grid { cell_at }
 import ../rules/sites { Site }
 import ../rules/slopes { is_steep }
@@ -15,7 +15,7 @@ test "a slope that's just too steep doesn't read as the limit" with test_tabs {
 
   heights[cell_at(44, 15)] = 1451
   design.reshape(heights)
-  tab = open_design(:blackrigg, design)
+  tab = open_as_saved(:blackrigg, design)
   point(tab, 44, 15)
   expect text_of(tab, "#slope, .readout .badge") == "Slope 1 in 3.9 | Too steep"
 }
