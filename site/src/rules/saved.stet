@@ -8,19 +8,15 @@ import ./sites { Site }
 import ./slopes { Limit }
 import ./survey { Survey }
 
-// If the last site to be chosen was the planner's own, `last_own_site` has its id.
-// If the save that this was read from was damaged, `lost` says what that cost.
+// The work on all the made-up sites, which is saved together with the last choice of site. If that
+// was the planner's own, `last_own_site` has its id.
 pub data Saved {
   last_site: Site = :blackrigg,
   last_own_site: Text? = none,
   schemes: Map<Site, Scheme> = Map(),
-  lost: Loss? = none,
 }
 
-pub Saved is Json { skip lost }
-
-// `sites` are known to have lost their work. The damage may leave no way to tell about the rest.
-pub data Loss { sites: List<Site>, may_be_more: Bool }
+pub Saved is Json
 
 // Each of the planner's own sites is saved by itself.
 pub data OwnSite { survey: Survey, scheme: Scheme }
@@ -47,6 +43,16 @@ pub fn Scheme.new(design: Design, limit: Limit = 4, compaction: Compaction = 10)
 
 pub fn Saved.scheme_for(self, site: Site) -> Scheme {
   @schemes.get(site) else Scheme(site.surveyed())
+}
+
+// If an own site has gone by the next visit, that begins at Blackrigg Bing.
+pub fn Saved.choose(edit self, site: Place) {
+  claim identical(@schemes, old @schemes)
+
+  (@last_site, @last_own_site) = match site {
+    :made_up(it) => (it, none)
+    :own(key, _) => (Site.blackrigg, some(key.id))
+  }
 }
 
 // Refuses a scheme that wasn't made from the one that's saved now, since it would undo that work.
@@ -101,68 +107,6 @@ pub fn OwnSite.replace(edit self, base: Scheme, next: Scheme) -> Bool {
   if @scheme != base { return false }
   @scheme = next
   true
-}
-
-// Between its commas, a site's entry has its name, three values for each cell, and two sliders.
-// None of those, with its label, is near `longest_value` bytes.
-const values_per_site = 1 + 3 * cell_count + 2
-const longest_value = 50
-
-// Damage may leave the text as no JSON at all, so each part is then looked for by itself.
-pub fn salvage(text: Str) -> Saved? {
-  // Text that has lost the word "schemes" still reads, but as if there were no work in it.
-  if text.contains(`"schemes"`) and json.try_decode<Saved>(text) is some(whole) { return whole }
-
-  var saved = json.try_decode<Saved>(text.cut_text(`,"schemes"`).0 + "}") else Saved {}
-
-  // If there are the joins between three entries, every site had work, even one whose name has
-  // gone.
-  had_every_site = text.split_text("}],").list().size == Site.all.size
-  var lost = List<Site>()
-  for site in Site.all {
-    opening = "[\"{site.name}\","
-    if scheme_after(opening, text) is some(scheme) {
-      saved.schemes[site] = scheme
-    } else if had_every_site or text.contains(opening) or ends_in_name(text, opening) {
-      lost.push(site)
-    }
-  }
-
-  found = saved.schemes.size + lost.size
-  may_be_more = found < Site.all.size and not has_only(found, text)
-  Saved { ..saved, lost: Loss { sites: lost, may_be_more } }
-}
-
-// A scheme has no braces inside it. Without its last one, its last number may have been cut short.
-fn scheme_after(opening: Str, text: Str) -> Scheme? {
-  (scheme, some(_)) = (try text.cut_text(opening).1).cut('}') else return none
-  json.try_decode<Scheme>(scheme + "}")
-}
-
-// No two sites' names begin with the same letter.
-fn ends_in_name(text: Str, opening: Str) -> Bool {
-  last = text.cut_last('[').1 else return false
-  last.size > `"`.size and opening.starts_with("[{last}")
-}
-
-// Whether the list of sites is there from end to end, with this many sites' values, give or take a
-// slip. If so, no other site's work can have been cut out of it or written over.
-fn has_only(sites: Int, text: Str) -> Bool {
-  list = text.cut_text(`"schemes":[`).1 else return false
-  values = list.split(',').list()
-  (list.ends_with("]}") or list.ends_with("]]"))
-    and (values.size - sites * values_per_site).abs() <= 1
-    and values.all(value => value.size <= longest_value)
-}
-
-// If an own site has gone by the next visit, that begins at Blackrigg Bing.
-pub fn Saved.choose(edit self, site: Place) {
-  claim identical(@schemes, old @schemes)
-
-  (@last_site, @last_own_site) = match site {
-    :made_up(it) => (it, none)
-    :own(key, _) => (Site.blackrigg, some(key.id))
-  }
 }
 
 // The work is done again over the survey, so a save that's been tampered with can't break a rule.

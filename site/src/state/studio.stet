@@ -20,7 +20,7 @@ live made_up_sites = storage.watch(drawer.key, on.outside_change: follow_other_t
 live own_sites = storage.watch(shelf.prefix, on.outside_change: follow_other_tabs())
 
 pub var site: Place =
-  find_site(drawer.wanted.last_own_site else "") else :made_up(drawer.wanted.last_site)
+  find_site(drawer.latest.last_own_site else "") else :made_up(drawer.latest.last_site)
 
 // The site's scheme as this tab last read or saved it.
 var known: Scheme = scheme_on(@site) else panic("the site has just been found")
@@ -51,7 +51,7 @@ pub fn find_site(id: Str) -> Place? {
 // It's none if the site has gone.
 fn scheme_on(site: Place) -> Scheme? {
   match site {
-    :made_up(made_up) => drawer.wanted.scheme_for(made_up)
+    :made_up(made_up) => drawer.latest.scheme_for(made_up)
     :own(key, _) => shelf.find(key)?.scheme
   }
 }

@@ -4,7 +4,6 @@ import uploads
 import widgets/dialog
 import ../rules/ascii_grid
 import ../rules/places { OwnKey }
-import ../rules/saved { Loss }
 import ../rules/sites { Site }
 import ../state/drawer
 import ../state/opening
@@ -84,7 +83,7 @@ view Notices() {
       <button class="small" on.click={drawer.dismiss_warning()}>"Dismiss"</button>
     </p>
   }
-  if drawer.lost_work is some(loss) { <p class="notice" role="alert">{loss_text(loss)}</p> }
+  if drawer.loss is some(loss) { <p class="notice" role="alert">{loss.text()}</p> }
   for site in shelf.damaged key site.id {
     <p class="notice">
       <span role="alert">"A site couldn't be read, so {site.name} is left out of the list."</span>
@@ -92,18 +91,6 @@ view Notices() {
         "Discard"
       </button>
     </p>
-  }
-}
-
-fn loss_text(loss: Loss) -> Text {
-  names = loss.sites.map(site => site.title).join(" and ")
-  others = if loss.may_be_more { " Other sites may have lost their work too." } else { "" }
-  match loss.sites.size {
-    0 if loss.may_be_more => "Some of your saved work couldn't be read. A site that shows your work has kept it, but other sites may have lost theirs."
-    0 => "Some of your saved work couldn't be read. A site that lost its work is shown as it was surveyed."
-    1 => "Your saved work on {names} couldn't be read, so it's shown as it was surveyed.{others}"
-    else =>
-      "Your saved work on {names} couldn't be read, so they're shown as they were surveyed.{others}"
   }
 }
 
