@@ -1,17 +1,16 @@
+// The page's title and toolbar.
 import browser
 import icons { Icon }
 import uploads
 import widgets/dialog
 import ../rules/ascii_grid
-import ../rules/places { OwnKey }
 import ../rules/sites { Site }
-import ../state/drawer
 import ../state/opening
 import ../state/shelf
 import ../state/studio
 import ./help { Help }
-
-const unsaved = "Your changes couldn't be saved on this device."
+import ./notices { Notices }
+import ./questions { ask_to_remove, ask_to_start_again }
 
 pub view Masthead() {
   var shows_help = false
@@ -67,56 +66,6 @@ pub view Masthead() {
   </header>
   <dialog.ConfirmDialog/>
   if @shows_help { <Help on.close={@shows_help = false}/> }
-}
-
-view Notices() {
-  if studio.notice is some(notice) {
-    <p class="notice">
-      <span role="alert">{notice}</span>
-      <button class="small" on.click={studio.set_notice(none)}>"Dismiss"</button>
-    </p>
-  }
-  if shelf.has_unsaved { <p class="notice" role="alert">{unsaved}</p> }
-  if drawer.shows_warning {
-    <p class="notice floating">
-      <span role="alert">{unsaved}</span>
-      <button class="small" on.click={drawer.dismiss_warning()}>"Dismiss"</button>
-    </p>
-  }
-  if drawer.loss is some(loss) { <p class="notice" role="alert">{loss.text()}</p> }
-  for site in shelf.damaged key site.id {
-    <p class="notice">
-      <span role="alert">"A site couldn't be read, so {site.name} is left out of the list."</span>
-      <button class="small" aria-label="Discard {site.name}" on.click={await ask_to_remove(site)}>
-        "Discard"
-      </button>
-    </p>
-  }
-}
-
-fn ask_to_start_again() {
-  detail = "This takes off your locks and closures, and puts the ground back as it was surveyed."
-  site = studio.site
-  is_sure = await dialog.confirm(
-    "Start {site.title()} again?",
-    detail: detail,
-    accept: "Clear my work",
-    is_destructive: true,
-  )
-
-  // Another tab may have removed the site while the question was open.
-  if is_sure and studio.site == site { studio.start_again() }
-}
-
-fn ask_to_remove(site: OwnKey) {
-  if await dialog.confirm(
-    "Remove {site.name}?",
-    detail: "This takes its survey and your work on it out of this browser. It can't be undone.",
-    accept: "Remove it",
-    is_destructive: true,
-  ) {
-    studio.remove_site(site)
-  }
 }
 
 fn download_design() {
