@@ -1,5 +1,6 @@
 // A page for reshaping a mine site with only the earth that's on it. rules/ has what must be true,
-// state/ what the planner has done, picture/ the geometry of the drawings, and views/ the markup.
+// state/ what the planner has done, saving/ how the browser keeps that, picture/ the geometry of
+// the drawings, and views/ the markup.
 import widgets/shortcuts
 import widgets/toasts
 import ./state/solver { Solver, WorkerSolver }

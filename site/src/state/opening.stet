@@ -4,7 +4,7 @@ import browser
 import ../rules/ascii_grid { Refusal }
 import ../rules/overlay { Tally }
 import ../rules/places { Place }
-import ./shelf
+import ../saving/saves
 import ./studio
 
 // That's over 100 bytes for each value of the largest grid. A far larger file would hang the page.
@@ -42,11 +42,11 @@ fn text_in(file: File, kind: Str) -> Text fails Refusal {
 
 fn add_site(name: Str, file: File) fails Refusal {
   survey = ascii_grid.read_survey(await text_in(file, "survey"))
-  key = shelf.add(name, survey) else fail Refusal {
+  site = saves.add(name, survey) else fail Refusal {
     reason: "This browser has no room to save it. Removing a site may make some.",
   }
 
-  studio.open_site(:own(key, survey))
+  studio.open_site(site)
 }
 
 fn lay_design(name: Str, file: File, site: Place) fails Refusal {

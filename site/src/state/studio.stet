@@ -1,29 +1,24 @@
-// The design that's being worked on, with its history. Each finished change is saved.
-import storage
+// The design that's being worked on, with its history. Each finished change goes to `save`.
 import extra/undo { History }
-import widgets/toasts
 import ../rules/balancing
 import ../rules/brush { Brush }
-import ../rules/easing
 import ../rules/design { Design }
 import ../rules/earthworks { Compaction }
+import ../rules/easing
 import ../rules/grid { Cell }
 import ../rules/overlay { Overlay, Tally }
 import ../rules/places { OwnKey, Place }
 import ../rules/saved { Scheme }
 import ../rules/sites { Site }
 import ../rules/slopes { Limit, steep_cells }
-import ./drawer
-import ./shelf
+import ../saving/saves
 
-live made_up_sites = storage.watch(drawer.key, on.outside_change: follow_other_tabs())
-live own_sites = storage.watch(shelf.prefix, on.outside_change: follow_other_tabs())
+live other_tabs = saves.watch(on.outside_change: follow_save())
 
-pub var site: Place =
-  find_site(drawer.latest.last_own_site else "") else :made_up(drawer.latest.last_site)
+pub var site: Place = saves.last_chosen()
 
 // The site's scheme as this tab last read or saved it.
-var known: Scheme = scheme_on(@site) else panic("the site has just been found")
+var known: Scheme = saves.scheme_on(@site) else panic("the site has just been found")
 
 pub var design: Design = @known.design_on(@site)
 pub var limit: Limit = @known.limit
@@ -42,32 +37,15 @@ pub live steep = steep_cells(@design.plots, @limit)
 
 pub fn set_notice(notice: Text?) { @notice = notice }
 
-pub fn find_site(id: Str) -> Place? {
-  if Site.from_name(id) is some(made_up) { return :made_up(made_up) }
-  key = try shelf.listed.first_where(it => it.id == id)
-  :own(key, (try shelf.find(key)).survey)
-}
-
-// It's none if the site has gone.
-fn scheme_on(site: Place) -> Scheme? {
-  match site {
-    :made_up(made_up) => drawer.latest.scheme_for(made_up)
-    :own(key, _) => shelf.find(key)?.scheme
-  }
-}
-
 pub fn open_site(site: Place) {
   end_stroke()
-  shelf.read_again()
   (@site, @notice) = (site, none)
-  drawer.choose(site)
-  save_changes()
+  saves.choose(site)
   load()
 }
 
 pub fn remove_site(key: OwnKey) {
-  if shelf.remove(key) {
-    save_changes()
+  if saves.remove(key) {
     follow_save()
   } else {
     @notice = "This browser wouldn't remove {key.name}."
@@ -75,29 +53,22 @@ pub fn remove_site(key: OwnKey) {
 }
 
 fn load() {
-  @known = scheme_on(@site) else return leave_lost_site()
+  @known = saves.scheme_on(@site) else return leave_lost_site()
   (@design, @limit, @compaction) = (@known.design_on(@site), @known.limit, @known.compaction)
   @before_stroke = none
   @history.clear()
 }
 
 fn leave_lost_site() {
-  is_damaged = shelf.damaged.any(key => key.id == @site.id())
-  fate = if is_damaged { "couldn't be read" } else { "was removed" }
+  fate = if saves.is_damaged(@site) { "couldn't be read" } else { "was removed" }
   @notice = "{@site.title()} {fate}, so this is {Site.blackrigg.title}."
   @site = :made_up(:blackrigg)
   load()
 }
 
-fn follow_other_tabs() {
-  drawer.read_again()
-  shelf.read_again()
-  follow_save()
-}
-
 // Only a change to this site's ground is a reason to lose the stroke and the history.
 fn follow_save() {
-  theirs = scheme_on(@site) else return leave_lost_site()
+  theirs = saves.scheme_on(@site) else return leave_lost_site()
   if theirs == @known { return }
   if theirs != (Scheme { ..@known, limit: theirs.limit, compaction: theirs.compaction }) {
     return load()
@@ -106,30 +77,12 @@ fn follow_save() {
   (@known, @limit, @compaction) = (theirs, theirs.limit, theirs.compaction)
 }
 
-// There may be room by now for work on any site that the browser refused earlier.
-fn save_changes() {
-  drawer.save_changes()
-  shelf.save_changes()
-}
-
-// Returns false if the change had to give way to another tab's.
+// Returns false if the change had to give way to another tab's. A slider can move during a stroke,
+// which isn't saved until it's finished.
 fn save() -> ignorable Bool {
-  shown = @site
   finished = Scheme(@before_stroke else @design, @limit, @compaction)
-  is_kept = match shown {
-    :made_up(made_up) => drawer.replace(made_up, @known, finished)
-    :own(key, _) => shelf.replace(key, @known, finished)
-  }
-
-  save_changes()
+  is_kept = saves.keep(@site, @known, finished)
   if is_kept { @known = finished } else { load() }
-  if not is_kept and @site == shown {
-    toasts.show(
-      "Another tab changed this site first, so your last change wasn't kept.",
-      kind: :warning,
-    )
-  }
-
   is_kept
 }
 

@@ -5,8 +5,9 @@ import uploads
 import widgets/dialog
 import ../rules/ascii_grid
 import ../rules/sites { Site }
+import ../saving/own_sites
+import ../saving/saves
 import ../state/opening
-import ../state/shelf
 import ../state/studio
 import ./help { Help }
 import ./notices { Notices }
@@ -20,10 +21,10 @@ pub view Masthead() {
     <select
       aria-label="Site"
       value={studio.site.id()}
-      on.change={studio.open_site(studio.find_site(value) else return)}
+      on.change={studio.open_site(saves.find_site(value) else return)}
     >
       for site in Site.all { <option value={site.name}>{site.title}</option> }
-      for own in shelf.listed key own.id { <option value={own.id}>{own.name}</option> }
+      for own in own_sites.listed key own.id { <option value={own.id}>{own.name}</option> }
     </select>
     <uploads.FileButton
       class="ghost"

@@ -1,6 +1,6 @@
 // The news under the toolbar, which stays until it's dismissed or its cause has gone.
-import ../state/drawer
-import ../state/shelf
+import ../saving/made_up_sites
+import ../saving/own_sites
 import ../state/studio
 import ./questions { ask_to_remove }
 
@@ -18,18 +18,18 @@ pub view Notices() {
 view UnsavedWork() {
   warning = "Your changes couldn't be saved on this device."
 
-  if shelf.has_unsaved { <p class="notice" role="alert">{warning}</p> }
-  if drawer.shows_warning {
+  if own_sites.has_unsaved { <p class="notice" role="alert">{warning}</p> }
+  if made_up_sites.shows_warning {
     <p class="notice floating">
       <span role="alert">{warning}</span>
-      <button class="small" on.click={drawer.dismiss_warning()}>"Dismiss"</button>
+      <button class="small" on.click={made_up_sites.dismiss_warning()}>"Dismiss"</button>
     </p>
   }
 }
 
 view DamagedSaves() {
-  if drawer.loss is some(loss) { <p class="notice" role="alert">{loss.text()}</p> }
-  for site in shelf.damaged key site.id {
+  if made_up_sites.loss is some(loss) { <p class="notice" role="alert">{loss.text()}</p> }
+  for site in own_sites.damaged key site.id {
     <p class="notice">
       <span role="alert">"A site couldn't be read, so {site.name} is left out of the list."</span>
       <button class="small" aria-label="Discard {site.name}" on.click={await ask_to_remove(site)}>

@@ -1,4 +1,4 @@
-// The planner's work on the made-up sites, and their last choice of site, which share one key.
+// The store for work on the made-up sites, and for the last choice of site, which share one key.
 import json
 import storage
 import ../rules/places { Place }
@@ -31,6 +31,7 @@ fn reading() -> Reading {
   Reading { saved: @slot.value }
 }
 
+// Unsaved work outlasts another tab's save, except on a site that both have changed.
 pub fn read_again() {
   found = Storage.get(:local, key)
   if found == @text { return }
@@ -41,14 +42,14 @@ pub fn read_again() {
 
   if @unsaved.take() is some(ours) {
     var merged = ours
-    for site in merged.catch_up(@stored.saved, theirs.saved) { clashes.report(site.title) }
+    for site in merged.catch_up(@stored.saved, theirs.saved) { clashes.report_unsaved(site.title) }
     if merged != theirs.saved { @unsaved = merged }
   }
 
   @stored = theirs
 }
 
-pub fn choose(site: Place) {
+pub fn take_choice(site: Place) {
   read_again()
   var changed = @latest
   changed.choose(site)
@@ -56,7 +57,7 @@ pub fn choose(site: Place) {
 }
 
 // Refuses a scheme that wasn't made from the site's latest.
-pub fn replace(site: Site, base: Scheme, next: Scheme) -> Bool {
+pub fn take_change(site: Site, base: Scheme, next: Scheme) -> Bool {
   read_again()
   var changed = @latest
   if not changed.replace(site, base, next) { return false }
@@ -69,8 +70,7 @@ fn set_unsaved(take changed: Saved) {
   @unsaved = if changed == @stored.saved and @loss is none { none } else { changed }
 }
 
-// What there's still no room for stays on the page, to be tried again.
-pub fn save_changes() {
+pub fn write_unsaved() {
   read_again()
   saved = @unsaved else return
 
