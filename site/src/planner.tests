@@ -123,3 +123,9 @@ pub fn site_shown(tab: BrowserTab) -> Text {
 pub fn saved_scheme(tab: BrowserTab, site: Site) -> Scheme {
   json.decode<Saved>(tab.stored(:local, "regrading") else `{}`).scheme_for(site)
 }
+
+// The report, with its settings, and the ground that's marked.
+pub fn work_shown(tab: BrowserTab) -> (Text, List<Cell>, List<Cell>) {
+  wait(1s)
+  (text_of(tab, ".report"), marked(tab, "locked"), marked(tab, "closed"))
+}

@@ -2,8 +2,8 @@
 // should show, say and save.
 import random
 import test_tabs { BrowserTab, css, open_tab, wait }
-import ./planner { change_at, own_site, paint }
-import ./rules/surveys { tip }
+import ../planner { change_at, own_site, paint }
+import ../rules/surveys { tip }
 
 with test_tabs
 
