@@ -1,9 +1,10 @@
 import ./balancing { balance }
 import ./brush { Brush }
-import ./design { Sample }
+import ./design { Height, Sample, max_height }
 import ./designs { field_with, level_field, moved_cells }
+import ./grid { cell_at, cell_count, column_of, row_of }
 import ./sites { Site }
-import ./slopes { steep_cells }
+import ./slopes { is_steep, steep_cells }
 
 test "easing leaves nothing too steep on any site, at any limit" {
   var design = Site.all[each(0..3)].surveyed()
@@ -100,9 +101,9 @@ test "slopes that stay within the limit make no difference, however near they ar
 }
 
 // Each cell that moves would have been too steep if it had stayed.
-fn expect_no_needless_trimming(design: Design, limit: Limit) {
+fn expect_no_needless_fitting(design: Design, limit: Limit) {
   before = design.heights()
-  after = Room(design.plots, limit).trimmed(before)
+  after = Room(design.plots, limit).fit(before)
   for cell in moved_cells(before, after) {
     expect neighbors[cell].any(
       other => (before[cell] - after[other]).abs() > allowed_drop(cell, other, limit)
@@ -110,17 +111,20 @@ fn expect_no_needless_trimming(design: Design, limit: Limit) {
   }
 }
 
-test "trimming moves no safe ground on account of a tower that has no room" {
+test "fitting moves no safe ground on account of a tower that has no room" {
   var design = field_with([(1, 15, each(-1500, 800, 2000))])
   each(Hold.lock, Hold.closure).put_on(edit design, cell_at(1, 15))
-  expect_no_needless_trimming(design, 4)
+  expect_no_needless_fitting(design, 4)
 }
 
-test "nor on account of any other held ground" (towers: [(West, Row, Rise, Hold)], limit: Limit) {
+test "fitting moves no safe ground on account of any held ground" (
+  towers: [(West, Row, Rise, Hold)],
+  limit: Limit,
+) {
   set_time_limit(120s)
   var design = field_with(towers.map(((x, y, rise, _)) => (x, y, rise)))
   for (x, y, _, hold) in towers { hold.put_on(edit design, cell_at(x, y)) }
-  expect_no_needless_trimming(design, limit)
+  expect_no_needless_fitting(design, limit)
 }
 
 // A level field with mounds or hollows whose sides are just at the limit, and whose tips are held.
@@ -148,7 +152,7 @@ test "a nick on one side of a tight mound doesn't move the other side" {
   nicked[cell_at(3, 14)] -= 28
   design.reshape(nicked)
   room = Room(design.plots, 4)
-  expect moved_cells(nicked, room.trimmed(slumped(room.terms))).any(cell => row_of(cell) > 15)
+  expect moved_cells(nicked, room.fit(slump_toward(room.terms))).any(cell => row_of(cell) > 15)
 
   ease(edit design, 4)
   expect not steep_cells(design.plots, 4).has(true)

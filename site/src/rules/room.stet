@@ -1,5 +1,5 @@
-// Which steep cells there's room to make safe, without moving held ground or making any slope
-// worse.
+// The first and third stages of easing: which steep cells there's room to make safe, without moving
+// held ground or making any slope worse, and how heights are fitted into that room.
 import ./design { Height, Plot, max_height }
 import ./grid { Cell, cell_count, neighbors }
 import ./slopes { Limit, allowed_drop, drop_between, gradient, steep_cells }
@@ -71,7 +71,7 @@ pub fn Room.new(plots: [Plot], limit: Limit) -> Room {
 
   // The ground as it is meets these first terms, since a steep slope has a steep cell at each end.
   proof grid.are_mutual(neighbors)
-  var room = Room { terms, ceilings: terms.capped(terms.held_or(max_height), heights) }
+  var room = Room { terms, ceilings: terms.highest_under(terms.held_or(max_height), heights) }
 
   // A cell's floor can only rise as more is asked, so these stay true.
   floors = room.floors()
@@ -94,7 +94,7 @@ fn Room.try_to_include(edit self, cell: Cell, floors: [Height]) {
   claim is_under(floors, @ceilings)
 
   could_stay = replace(edit @terms.may_stay_steep[cell], false)
-  if @terms.lowered(@ceilings, floors, neighbors[cell] + [cell]) is some(lower) {
+  if @terms.try_to_drag_down(@ceilings, floors, neighbors[cell] + [cell]) is some(lower) {
     @ceilings = lower
   } else {
     @terms.may_stay_steep[cell] = could_stay
@@ -103,21 +103,21 @@ fn Room.try_to_include(edit self, cell: Cell, floors: [Height]) {
 
 // Slumping doesn't settle where held cells leave room for the limit and no more. This finishes the
 // job, and changes nothing if the heights already meet the terms.
-pub fn Room.trimmed(self, heights: [Height]) -> List<Height> {
+pub fn Room.fit(self, heights: [Height]) -> List<Height> {
   require heights.size == cell_count
   claim @terms.are_met(result) and @terms.are_held(result)
 
   floors = @floors()
   bounded: List<Height> =
     List.filled_by(cell_count, cell => heights[cell].clamp(floors[cell], @ceilings[cell]))
-  @terms.capped(bounded, floors)
+  @terms.highest_under(bounded, floors)
 }
 
 // The lowest that a cell may be is the highest that it may be when the site is upside down.
 fn Room.floors(self) -> List<Height> {
   claim @terms.are_met(result) and @terms.are_held(result) and is_under(result, @ceilings)
 
-  upside_down(@terms.capped(upside_down(@terms.held_or(0)), upside_down(@ceilings)))
+  upside_down(@terms.highest_under(upside_down(@terms.held_or(0)), upside_down(@ceilings)))
 }
 
 fn Terms.held_or(self, height: Height) -> List<Height> {
@@ -133,11 +133,11 @@ fn upside_down(heights: [Height]) -> List<Height> {
 }
 
 // The highest heights that are no higher than these, and meet the terms.
-fn Terms.capped(self, heights: [Height], floors: [Height]) -> List<Height> {
+fn Terms.highest_under(self, heights: [Height], floors: [Height]) -> List<Height> {
   proved require @are_met(floors) and is_under(floors, heights)
   claim @are_met(result) and is_under(floors, result) and is_under(result, heights)
 
-  lower = @lowered(heights, floors, every_cell)
+  lower = @try_to_drag_down(heights, floors, every_cell)
 
   // This shows that the panic can't happen.
   prove lower is not none
@@ -146,7 +146,7 @@ fn Terms.capped(self, heights: [Height], floors: [Height]) -> List<Height> {
 
 // Lowers each cell just until it isn't too far above any of its neighbors. At first, only those
 // beside `lows` can be. It's none if a cell would have to go under its floor.
-fn Terms.lowered(
+fn Terms.try_to_drag_down(
   self,
   take heights: List<Height>,
   floors: [Height],
