@@ -1,5 +1,5 @@
 .setting { display: grid; grid-template-columns: 1fr 124px; align-items: center; gap: 16px }
-.setting label { gap: 0 }
+.setting :global(label) { gap: 0 }
 
 .ledger { display: grid; gap: 2px; margin: 0 }
 .ledger > div { display: grid; grid-template-columns: 6.5em 1fr 6.5em; align-items: center; gap: 6px }

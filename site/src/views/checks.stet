@@ -6,6 +6,7 @@ import ../rules/schedule { is_balanced }
 import ../state/hauling
 import ../state/studio
 import ./figures { cubic_meters }
+import ./slider { Slider }
 
 live steep_count = studio.steep.count(it => it)
 live totals = Totals(studio.design, studio.compaction)
@@ -21,17 +22,14 @@ pub view SlopeCheck() {
       }
     </header>
     <div class="setting">
-      <label>
-        <span>"Steepest allowed" <output>"1 in {studio.limit}"</output></span>
-        <input
-          type="range"
-          aria-label="Steepest allowed"
-          min="2"
-          max="5"
-          value={studio.limit}
-          on.input={studio.set_limit(value)}
-        />
-      </label>
+      <Slider
+        label="Steepest allowed"
+        reading="1 in {studio.limit}"
+        min="2"
+        max="5"
+        value={studio.limit}
+        on.input={studio.set_limit(value)}
+      />
       <button class="primary" disabled={@steep_count == 0} on.click={ease()}>"Ease slopes"</button>
     </div>
   </section>
@@ -68,17 +66,14 @@ pub view EarthCheck() {
       />
     </dl>
     <div class="setting">
-      <label>
-        <span>"Lost in compaction" <output>"{studio.compaction}%"</output></span>
-        <input
-          type="range"
-          aria-label="Lost in compaction"
-          min="0"
-          max="30"
-          value={studio.compaction}
-          on.input={studio.set_compaction(value)}
-        />
-      </label>
+      <Slider
+        label="Lost in compaction"
+        reading="{studio.compaction}%"
+        min="0"
+        max="30"
+        value={studio.compaction}
+        on.input={studio.set_compaction(value)}
+      />
       <button disabled={@totals.cut + @totals.fill == 0} on.click={balance()}>
         "Balance earth"
       </button>

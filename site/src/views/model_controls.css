@@ -1,3 +1,3 @@
 .model-controls { justify-content: space-between; gap: 4px; padding: 10px 12px }
-label { gap: 0 }
+.model-controls :global(label) { gap: 0 }
 .brush { fill: rgb(255 255 255 / 0.16); stroke: white; stroke-linejoin: round }

@@ -5,35 +5,31 @@ import ../rules/grid { cell_meters }
 import ../state/painting
 import ../state/studio
 import ../state/viewing
+import ./slider { Slider }
 
 pub view ModelControls() {
   live is_untouched = studio.design.plots.all(plot => plot.rise() == 0)
 
   <div class="inset model-controls">
-    <label>
-      <span>"Turn" <output>"{viewing.degrees}°"</output></span>
-      <input
-        type="range"
-        aria-label="Turn"
-        min="-180"
-        max="180"
-        step="2"
-        value={viewing.degrees}
-        on.input={viewing.turn_to(value)}
-      />
-    </label>
-    <label>
-      <span>"Survey to design" <output aria-live="off">"{viewing.percent_done}%"</output></span>
-      <input
-        type="range"
-        aria-label="Survey to design"
-        min="0"
-        max="100"
-        disabled={@is_untouched}
-        value={viewing.percent_done}
-        on.input={viewing.set_percent_done(value)}
-      />
-    </label>
+    <Slider
+      label="Turn"
+      reading="{viewing.degrees}°"
+      min="-180"
+      max="180"
+      step="2"
+      value={viewing.degrees}
+      on.input={viewing.turn_to(value)}
+    />
+    <Slider
+      label="Survey to design"
+      reading="{viewing.percent_done}%"
+      is_quiet={true}
+      min="0"
+      max="100"
+      disabled={@is_untouched}
+      value={viewing.percent_done}
+      on.input={viewing.set_percent_done(value)}
+    />
     <button class="small" disabled={@is_untouched} on.click={viewing.play()}>
       <Icon name={icons.play}/>"Play the change"
     </button>

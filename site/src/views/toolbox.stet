@@ -2,6 +2,7 @@ import icons { Icon }
 import ../rules/brush { Tool }
 import ../rules/grid { cell_meters }
 import ../state/painting
+import ./slider { Slider }
 
 pub table tool_label(tool: Tool) -> Str {
   :raise   => "Raise"
@@ -31,29 +32,23 @@ pub view Toolbox() {
   <aside class="toolbox" aria-label="Tools">
     <Tools title="Shape" tools={[Tool.raise, Tool.lower, Tool.smooth, Tool.level, Tool.restore]}/>
     <Tools title="Protect" tools={[Tool.lock, Tool.unlock, Tool.close, Tool.open]}/>
-    <label>
-      <span>"Width" <output>"{(painting.brush.radius * 2 + 1) * cell_meters} m"</output></span>
-      <input
-        type="range"
-        aria-label="Width"
-        min="0"
-        max="8"
-        value={painting.brush.radius}
-        on.input={painting.set_radius(value)}
-      />
-    </label>
-    <label>
-      <span>"Strength" <output>"{painting.brush.strength} cm"</output></span>
-      <input
-        type="range"
-        aria-label="Strength"
-        min="10"
-        max="200"
-        step="10"
-        value={painting.brush.strength}
-        on.input={painting.set_strength(value)}
-      />
-    </label>
+    <Slider
+      label="Width"
+      reading="{(painting.brush.radius * 2 + 1) * cell_meters} m"
+      min="0"
+      max="8"
+      value={painting.brush.radius}
+      on.input={painting.set_radius(value)}
+    />
+    <Slider
+      label="Strength"
+      reading="{painting.brush.strength} cm"
+      min="10"
+      max="200"
+      step="10"
+      value={painting.brush.strength}
+      on.input={painting.set_strength(value)}
+    />
     <p class="hint">{tool_hint(painting.brush.tool)}</p>
   </aside>
 }
