@@ -17,7 +17,7 @@ pub fn contours(relief: Relief) -> List<Segment> {
 }
 
 // Adds the pieces of contour in the square whose north-west corner is this sample.
-pub fn add_square(relief: Relief, x: Int, y: Int, edit segments: List<Segment>) {
+fn add_square(relief: Relief, x: Int, y: Int, edit segments: List<Segment>) {
   (a, b) = (relief.height(x, y), relief.height(x + 1, y))
   (c, d) = (relief.height(x, y + 1), relief.height(x + 1, y + 1))
   for step in steps_below(min(min(a, b), min(c, d)))..steps_below(max(max(a, b), max(c, d))) {

@@ -46,7 +46,7 @@ pub fn write(design: Design, datum: Datum, corner: Corner) -> Text {
   ]
 
   values = List.filled_by(cell_count, cell => {
-    true_height(design, datum, cell).map(exact.centimeters_text) else "{usual_no_data}"
+    true_height(design, datum, cell).map(exact.hundredths_text) else "{usual_no_data}"
   })
 
   lines = List.filled_by(rows, row => values[row * columns..(row + 1) * columns].join(" "))
@@ -205,7 +205,7 @@ fn explained(unfit: Unfit) -> Text {
   match unfit {
     :no_inside =>
       "It has no cell inside its boundary. That takes at least 30 m by 30 m of ground with no gaps."
-    :too_tall(lowest, highest) => "Its cells are more than 100 m apart in height, from {exact.centimeters_text(lowest)} m to {exact.centimeters_text(highest)} m."
+    :too_tall(lowest, highest) => "Its cells are more than 100 m apart in height, from {exact.hundredths_text(lowest)} m to {exact.hundredths_text(highest)} m."
     :boundary_out_of_range => "Its boundary isn't between {(lowest_boundary / 100).with_commas()} m and {(highest_boundary / 100).with_commas()} m high."
   }
 }
@@ -214,9 +214,9 @@ fn explained_on(site: Place, misfit: Misfit) -> Text {
   match misfit {
     :elsewhere(corner) => "It lies somewhere else. Its north-west corner is at {position(corner)}, and this site's is at {position(site.corner())}."
     :out_of_range(cell, level) => {
-      lowest = exact.centimeters_text(site.datum())
-      highest = exact.centimeters_text(site.datum() + max_height)
-      "It has a cell at {exact.centimeters_text(level)} m in square {square_of(cell).name()}, and this site's heights go from {lowest} m to {highest} m."
+      lowest = exact.hundredths_text(site.datum())
+      highest = exact.hundredths_text(site.datum() + max_height)
+      "It has a cell at {exact.hundredths_text(level)} m in square {square_of(cell).name()}, and this site's heights go from {lowest} m to {highest} m."
     }
   }
 }

@@ -82,6 +82,8 @@ fn Draft.nudge(edit self, cell: Cell, edit spare: Int) {
   spare = new_spare
 }
 
+// No neighbor here is off site. Only unlocked cells move, and a Design locks every cell that
+// touches one that's off site.
 fn Draft.would_steepen(self, cell: Cell, height: Height) -> Bool {
   neighbors[cell].any(other => {
     drop = (height - @plots[other].height).abs()

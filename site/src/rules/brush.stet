@@ -78,6 +78,7 @@ fn Brush.goal(self, plots: [Plot], cell: Cell) -> Int {
     :raise => max_height
     :lower => 0
     // The neighbors' average is rounded toward the cell's own height, so it favors neither way.
+    // A neighbor that's off site can't matter, since this cell is then locked and keeps its height.
     :smooth => plots[cell].height
       + neighbors[cell].sum(other => plots[other].height - plots[cell].height)
         / neighbors[cell].size

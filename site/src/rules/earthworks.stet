@@ -13,7 +13,7 @@ pub const units_per_cubic_meter = 100
 pub type Volume = Int where 0 <= it <= max_height * units_per_cubic_meter
 
 // What's dug from a plot, as it lies in the ground.
-pub fn cut_of(plot: Plot) -> Volume { max(-plot.rise(), 0) * units_per_cubic_meter }
+fn cut_of(plot: Plot) -> Volume { max(-plot.rise(), 0) * units_per_cubic_meter }
 
 pub fn fill_of(plot: Plot) -> Volume { max(plot.rise(), 0) * units_per_cubic_meter }
 

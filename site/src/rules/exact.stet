@@ -41,8 +41,8 @@ pub fn text(length: i128) -> Text {
   "{sign}{length.abs() / meter}{if decimals.is_empty() { "" } else { "." }}{decimals}"
 }
 
-// In meters, with two decimals.
-pub fn centimeters_text(centimeters: Int) -> Text {
-  sign = if centimeters < 0 { "-" } else { "" }
-  "{sign}{centimeters.abs() / 100}.{(centimeters.abs() % 100).zero_pad(2)}"
+// Writes a count of hundredths with two decimals, such as centimeters in meters.
+pub fn hundredths_text(count: Int) -> Text {
+  sign = if count < 0 { "-" } else { "" }
+  "{sign}{count.abs() / 100}.{(count.abs() % 100).zero_pad(2)}"
 }

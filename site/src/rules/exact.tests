@@ -21,8 +21,8 @@ test "a length reads back from its text" (whole: i32, part: Int) {
 }
 
 test "so does a height" (centimeters: i32) {
-  expect read(centimeters_text(centimeters)) == centimeter * centimeters
+  expect read(hundredths_text(centimeters)) == centimeter * centimeters
 }
 
 expect [0, 1710 * meter, -25 * centimeter].map(text) == ["0", "1710", "-0.25"]
-expect [0, -5, 250_00, -2_10].map(centimeters_text) == ["0.00", "-0.05", "250.00", "-2.10"]
+expect [0, -5, 250_00, -2_10].map(hundredths_text) == ["0.00", "-0.05", "250.00", "-2.10"]

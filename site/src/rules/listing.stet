@@ -1,10 +1,11 @@
 // The lines that the table and the CSV both list.
 import csv
+import ./exact
 import ./grid { Cell, cell_count }
 import ./plan { Haul, Plan, brought_to, taken_from }
 import ./schedule {
-  Square, by_square, hauled_between, hauled_from, hauled_to, mean_meters, movements, square_of,
-  total_in,
+  Square, by_square, hauled_between, hauled_from, hauled_to, mean_meters, movement_name, movements,
+  square_of, total_in,
 }
 
 pub type Item = haul(from: Square, to: Square) | surplus(Square) | shortage(Square)
@@ -164,7 +165,7 @@ spec fn share(square: Square, cell: Cell, volume: Int) -> Int {
 
 pub fn Line.name(self) -> Text {
   match @item {
-    :haul(from, to) => "{from.name()} to {to.name()}"
+    :haul(from, to) => movement_name(from, to)
     :surplus(square) => "Surplus at {square.name()}"
     :shortage(square) => "Shortage at {square.name()}"
   }
@@ -178,7 +179,7 @@ pub fn as_csv(plan: Plan) -> Text {
 }
 
 fn Line.cells(self) -> List<Text> {
-  volume = "{@volume / 100}.{(@volume % 100).zero_pad(2)}"
+  volume = exact.hundredths_text(@volume)
   distance = @distance.map(meters => "{meters}") else ""
   match @item {
     :haul(from, to) => ["Haul", from.name(), to.name(), volume, distance]

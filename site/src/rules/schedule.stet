@@ -42,7 +42,10 @@ pub spec fn hauled_between(hauls: [Haul], from: Square, to: Square) -> Int {
 // All the hauls from one square to another.
 pub data Movement { from: Square, to: Square, volume: Int = 0, hauls: List<Haul> = [] }
 
-pub fn Movement.name(self) -> Text { "{@from.name()} to {@to.name()}" }
+// A movement's line in the table has this name too, which is how tracing finds one from the other.
+pub fn movement_name(from: Square, to: Square) -> Text { "{from.name()} to {to.name()}" }
+
+pub fn Movement.name(self) -> Text { movement_name(@from, @to) }
 
 spec fn Movement.is_among(self, hauls: [Haul]) -> Bool {
   @hauls.size > 0
@@ -105,7 +108,7 @@ pub fn movements(hauls: [Haul]) -> List<Movement> {
 }
 
 // Volume times distance, which is what the matching makes as small as it can.
-pub fn haulage(hauls: [Haul]) -> Int { hauls.sum(haul => haul.volume * meters_along(haul.route)) }
+fn haulage(hauls: [Haul]) -> Int { hauls.sum(haul => haul.volume * meters_along(haul.route)) }
 
 // How far a unit of earth goes on average, to the nearest meter.
 pub fn mean_meters(hauls: [Haul]) -> Int {

@@ -1,7 +1,9 @@
 // The second stage of easing, in which earth slides from cell to cell. It's in floating point, and
 // nothing is proved of it. It only proposes heights, which the next stage fits to the terms.
 import ./design { Height, max_height }
-import ./grid { Cell, are_neighbors, cell_at, cell_count, cell_meters, column_of, columns, row_of, rows }
+import ./grid {
+  Cell, are_neighbors, cell_at, cell_count, cell_meters, column_of, columns, row_of, rows,
+}
 import ./room { Terms, is_held }
 import ./slopes { Limit, allowed_drop }
 

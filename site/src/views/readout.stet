@@ -39,4 +39,4 @@ fn slope_text(slope: F64) -> Text {
   if slope < 0.01 { "Flat" } else { "Slope 1 in {((10.0 / slope).floor() / 10.0).to_fixed(1)}" }
 }
 
-fn meters(centimeters: Int) -> Text { "{exact.centimeters_text(centimeters)} m" }
+fn meters(centimeters: Int) -> Text { "{exact.hundredths_text(centimeters)} m" }
