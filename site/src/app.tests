@@ -1,5 +1,5 @@
 import test_tabs { css, open_tab, wait }
-import ./planner { change_at, paint, point, text_of }
+import ./planner { change_at, paint, point, slide_finger, text_of, touch }
 
 with test_tabs
 
@@ -61,10 +61,9 @@ test "Undo in the middle of a stroke ends it" {
 
 test "a second finger doesn't paint, and an interrupted touch is taken back" {
   tab = open_tab("/")
-  cell = tab.bounding_box(css(".board")).width / 48.0
-  tab.finger_down(css(".board"), 5.5 * cell, 9.5 * cell)
-  tab.finger_down(css(".board"), 30.5 * cell, 9.5 * cell, finger: 2)
-  tab.finger_move(css(".board"), 32.5 * cell, 9.5 * cell, finger: 2)
+  touch(tab, 5, 9)
+  touch(tab, 30, 9, finger: 2)
+  slide_finger(tab, 32, 9, finger: 2)
   tab.finger_up(finger: 2)
   expect tab.has_text(css(".readout"), "Pasture") and text_of(tab, "#change") == "Cut 1.00 m"
   tab.cancel_touch()
@@ -74,8 +73,7 @@ test "a second finger doesn't paint, and an interrupted touch is taken back" {
 // A finger doesn't give the board the focus, so no blur ends its stroke.
 test "a finger's stroke is kept if the site is changed before it lifts" {
   tab = open_tab("/")
-  cell = tab.bounding_box(css(".board")).width / 48.0
-  tab.finger_down(css(".board"), 5.5 * cell, 9.5 * cell)
+  touch(tab, 5, 9)
   tab.type("Site", "Cwm Du")
   tab.finger_up()
   expect change_at(tab, 5, 9) == "Unchanged"

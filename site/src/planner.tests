@@ -7,9 +7,27 @@ import ./rules/saved { Saved, Scheme }
 import ./rules/sites { Site }
 import ./rules/surveys { one_height }
 
-pub fn point(tab: BrowserTab, column: Int, row: Int) {
+pub const unsaved_warning = "Your changes couldn't be saved on this device."
+
+// Where the middle of a cell is on the board, in pixels.
+fn place_of(tab: BrowserTab, column: Int, row: Int) -> (F64, F64) {
   cell = tab.bounding_box(css(".board")).width / 48.0
-  tab.point_at(css(".board"), (F64(column) + 0.5) * cell, (F64(row) + 0.5) * cell)
+  ((F64(column) + 0.5) * cell, (F64(row) + 0.5) * cell)
+}
+
+pub fn point(tab: BrowserTab, column: Int, row: Int) {
+  (x, y) = place_of(tab, column, row)
+  tab.point_at(css(".board"), x, y)
+}
+
+pub fn touch(tab: BrowserTab, column: Int, row: Int, finger: Int = 1) {
+  (x, y) = place_of(tab, column, row)
+  tab.finger_down(css(".board"), x, y, finger: finger)
+}
+
+pub fn slide_finger(tab: BrowserTab, column: Int, row: Int, finger: Int = 1) {
+  (x, y) = place_of(tab, column, row)
+  tab.finger_move(css(".board"), x, y, finger: finger)
 }
 
 // Paints one stroke through these cells.

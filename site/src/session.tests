@@ -97,7 +97,7 @@ fn take_step(tab: BrowserTab, step: Step, site: Site) {
   wait(10s)
 }
 
-fn after(site: Site) -> Site { Site.all[(Int(site) + 1) % 3] }
+fn after(site: Site) -> Site { Site.all[(Int(site) + 1) % Site.all.size] }
 
 type Model {
   site: Site = :blackrigg,
@@ -233,7 +233,8 @@ test "a random session keeps its locks, and shows and saves what the model has" 
 }
 
 // A session takes most of a minute, so each is a test of its own, and they run side by side.
-test "so does a second random session" with test_tabs {
+test "a second random session keeps its locks, and shows and saves what the model has"
+    with test_tabs {
   set_time_limit(300s)
   play(random_steps(2, 50))
 }

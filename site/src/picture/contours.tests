@@ -11,7 +11,7 @@ test "on a ramp that rises 1 m in each cell eastward, each contour is where that
   }
 }
 
-test "the same ramp has its contours at any height" {
+test "a ramp has its contours in the right places, however high or low it lies" {
   base = each(-9000, -20, 8000)
   heights = List.filled_by(1536, cell => some(F64(base + cell % 48) + 0.5))
   segments = contours(Relief(heights, List.filled(1536, vec3(0.0, 0.0, 0.0)), 2))

@@ -44,7 +44,8 @@ fn marked(cover: Cover, rise: Int, marks: [Bool]) -> (Plot, Color) {
 }
 
 test "each mark shows on the model, on any ground and beside any other marks" {
-  (cover, rise) = (Cover.all[each(0..7)], each(0, 300))
+  // The model doesn't draw a cell that's off site, so there's nothing there to mark.
+  (cover, rise) = (each(Cover.all.filter(it => it != :off_site)), each(0, 300))
   var marks: List<Bool> = [each(false, true), each(false, true), each(false, true)]
   mark = each(0..3)
   marks[mark] = false

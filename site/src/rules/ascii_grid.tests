@@ -49,7 +49,7 @@ test "nan is no data, in any case of letters, where the header says so" {
   expect levels.count(it => it is not none) == 18
 }
 
-test "nan is refused anywhere else, and leaves no other word meaning no data" {
+test "nan is refused unless it's declared and a height, and no other word means no data" {
   (declared, from, to, reason) = each(
     ("-9999", "254", "NaN", "On line 7 it has “NaN”, which isn't a number."),
     ("nan", "305000", "nan", "On line 3 it has “nan”, which isn't a number."),
@@ -131,7 +131,7 @@ test "each fault in a header has its own reason" {
   expect reason_for(tip.replace(from, to)) == reason
 }
 
-test "so does each fault in the heights, whatever ends the lines" {
+test "each fault in the heights has its own reason, whatever ends the lines" {
   (from, to, reason) = each(
     ("249.10", "", "It has too few heights: 19, where its header calls for 20."),
     ("249.10", "249 10", "It has too many heights: 21, where its header calls for 20."),

@@ -7,7 +7,7 @@ import ./slopes { steep_cells }
 
 test "every site can be eased and then balanced to a cubic meter, with no slope too steep" {
   set_time_limit(120s)
-  var design = Site.all[each(0..3)].surveyed()
+  var design = each(Site.all).surveyed()
   compaction: Compaction = each(0, 10, 30)
   ease(edit design, 4)
   balance(edit design, compaction, 4)

@@ -7,7 +7,7 @@ import ./sites { Site }
 import ./slopes { is_steep, steep_cells }
 
 test "easing leaves nothing too steep on any site, at any limit" {
-  var design = Site.all[each(0..3)].surveyed()
+  var design = each(Site.all).surveyed()
   limit: Limit = each(2, 3, 4, 5)
   ease(edit design, limit)
   expect steep_cells(design.plots, limit).count(it => it) == 0

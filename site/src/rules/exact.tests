@@ -20,7 +20,7 @@ test "a length reads back from its text" (whole: i32, part: Int) {
   expect read(text(length)) == length
 }
 
-test "so does a height" (centimeters: i32) {
+test "a height reads back from its text" (centimeters: i32) {
   expect read(hundredths_text(centimeters)) == centimeter * centimeters
 }
 

@@ -27,7 +27,7 @@ fn plain_rows(plan: Plan) -> List<Text> {
 }
 
 test "a whole site's CSV has just the plan's hauls, surplus and shortage" {
-  plan = best_plan(Earthworks(eased_and_fenced(Site.all[each(0..3)]), 13))
+  plan = best_plan(Earthworks(eased_and_fenced(each(Site.all)), 13))
   expect plan.surplus.sum() > 0 and plan.shortage.sum() > 0
   expect as_csv(plan).lines()[1..].map(row => "{row}").sorted() == plain_rows(plan).sorted()
 }

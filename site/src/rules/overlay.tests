@@ -135,7 +135,7 @@ test "a downloaded design comes back on a fresh copy of a made-up site" (
   expect_round_trip(:made_up(site), changes)
 }
 
-test "so does one on an own site, even at the limits" (
+test "a downloaded design comes back on a fresh copy of an own site, even at the limits" (
   changes: [(Cell, Height)],
   gaps: [Cell],
   corner: Corner,

@@ -96,9 +96,9 @@ test "wherever a save is cut, each loss is named if it can be, and warned of if 
   expect_told_of_cut(saved, at * 997 % json.encode(saved).size)
 }
 
-test "a cut at any byte between two sites' work is named or warned of" {
+test "a save that's cut at any byte between two sites names each loss, or warns of it" {
   set_time_limit(120s)
-  saved = work_on(Site.all[each(0..3)..].reversed())
+  saved = work_on(Site.all[each(0..Site.all.size)..].reversed())
   whole = json.encode(saved)
   for at, byte in whole.bytes {
     if byte != '}' { continue }

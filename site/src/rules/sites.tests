@@ -2,7 +2,7 @@ import ./routes { areas }
 import ./slopes { steep_cells }
 
 test "each site has slopes to mend, and all its steep ground is on or beside the workings" {
-  design = Site.all[each(0..3)].surveyed()
+  design = each(Site.all).surveyed()
   expect steep_cells(design.plots, 2).count(it => it) > 100
   for cell, is_steep in steep_cells(design.plots, 5) {
     if is_steep {

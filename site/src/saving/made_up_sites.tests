@@ -1,6 +1,7 @@
 import test_tabs { BrowserTab, css, open_tab, wait }
 import ../planner {
-  Change, change_at, make_change, marked, paint, saved_scheme, small_job, text_of, work_shown,
+  Change, change_at, make_change, marked, paint, saved_scheme, small_job, text_of, unsaved_warning,
+  work_shown,
 }
 import ../rules/grid { cell_at }
 
@@ -38,7 +39,7 @@ fn expect_no_work_lost(site: Site) {
   for column in [5, 6] { paint(tab, "Lower", [(column, 26)]) }
   tab.click("Undo")
   (ours, theirs) = (saved_scheme(tab, :blackrigg), lock_unheard(tab, site))
-  make_change(tab, Change.all[each(0..9)])
+  make_change(tab, each(Change.all))
   expect saved_scheme(tab, site) == theirs
 
   // A change gives way only to work on its own site, and then the planner is told.
@@ -60,13 +61,11 @@ test "no change loses unheard work on another site, or is lost to it" {
   expect_no_work_lost(:cwm_du)
 }
 
-const warning = "Your changes couldn't be saved on this device."
-
 test "work that a full device refuses stays on the page, and is saved when there's room" {
   tab = open_tab("/")
   tab.set_storage_full(true)
   for column in [9, 30] { paint(tab, "Lower", [(column, 9)]) }
-  expect tab.is_visible(warning)
+  expect tab.is_visible(unsaved_warning)
   for site in ["Wheal Prosper", "Blackrigg Bing"] { tab.type("Site", site) }
   tab.set_storage_full(false)
   paint(tab, "Lower", [(9, 20)])
@@ -80,12 +79,12 @@ test "work that was refused is saved beside what another tab has saved since" {
   for it in [tab, other] { it.type("Width", "0") }
   tab.set_storage_full(true)
   paint(tab, "Lower", [(9, 9)])
-  expect tab.is_visible(warning)
+  expect tab.is_visible(unsaved_warning)
   tab.set_storage_full(false)
   other.type("Site", "Cwm Du")
   paint(other, "Lower", [(9, 9)])
   paint(tab, "Lower", [(9, 20)])
-  expect not tab.is_visible(warning)
+  expect not tab.is_visible(unsaved_warning)
 
   tab.reload()
   expect tab.value("Site") == "cwm_du" and change_at(tab, 9, 9) == "Cut 1.00 m"
@@ -98,9 +97,9 @@ test "a warning that's been dismissed comes back with the next change that's ref
   tab.set_storage_full(true)
   for column in [9, 30] {
     paint(tab, "Lower", [(column, 9)])
-    expect tab.is_visible(warning)
+    expect tab.is_visible(unsaved_warning)
     tab.click("Dismiss")
-    expect not tab.is_visible(warning)
+    expect not tab.is_visible(unsaved_warning)
   }
 }
 
@@ -116,7 +115,7 @@ test "work that was refused gives way to another tab's on its site, and saving g
   // The planner is busy in the other tab.
   wait(1m)
   expect tab.count(css(".toast"), showing: "Another tab changed Blackrigg Bing") == 1
-  expect tab.value("Lost in compaction") == "20" and not tab.is_visible(warning)
+  expect tab.value("Lost in compaction") == "20" and not tab.is_visible(unsaved_warning)
   for column in [9, 30] { expect change_at(tab, column, 9) == "Unchanged" }
 
   paint(tab, "Lower", [(9, 20)])
@@ -124,7 +123,7 @@ test "work that was refused gives way to another tab's on its site, and saving g
   expect change_at(tab, 9, 20) == "Cut 1.00 m" and tab.value("Lost in compaction") == "20"
 }
 
-test "so it does in a tab that didn't hear of the other's, which still saves the rest" {
+test "refused work gives way to another tab's that it didn't hear of, and the rest is saved" {
   set_time_limit(120s)
   tab = open_tab("/")
   tab.set_storage_full(true)
@@ -137,7 +136,7 @@ test "so it does in a tab that didn't hear of the other's, which still saves the
   theirs = lock_unheard(tab, :cwm_du)
   paint(tab, "Lower", [(9, 20)])
   expect tab.count(css(".toast"), showing: "Another tab changed Cwm Du") == 1
-  expect saved_scheme(tab, :cwm_du) == theirs and not tab.is_visible(warning)
+  expect saved_scheme(tab, :cwm_du) == theirs and not tab.is_visible(unsaved_warning)
 
   tab.reload()
   expect tab.value("Site") == "prosper"

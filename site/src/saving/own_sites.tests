@@ -1,6 +1,7 @@
 import test_tabs { BrowserTab, css, open_tab, wait }
 import ../planner {
   Change, change_at, key_of, make_change, open_survey, own_site, paint, point, site_shown, text_of,
+  touch, unsaved_warning,
 }
 import ../rules/surveys { grid_file, notched, tip }
 
@@ -85,12 +86,12 @@ test "no change in a tab that missed a removal brings the site back, or lands on
   tab.click("Undo")
   before = tab.stored(:local, "regrading")
   tab.store(:local, key_of(tab, "tip"), none, is_heard: false)
-  make_change(tab, Change.all[each(0..9)])
+  make_change(tab, each(Change.all))
   expect tab.stored_keys(:local) == ["regrading"] and tab.stored(:local, "regrading") == before
   expect site_shown(tab) == "Blackrigg Bing" and text_of(tab, "[role=alert]") == removed
 }
 
-test "nor does a stroke or a question that was under way when the site was removed" {
+test "a stroke or a question that was under way when its site was removed changes no site" {
   set_time_limit(120s)
   tab = open_tab("/")
   paint(tab, "Lower", [(9, 9)])
@@ -108,17 +109,16 @@ test "nor does a stroke or a question that was under way when the site was remov
   expect change_at(tab, 9, 9) == "Cut 1.00 m" and change_at(painter, 15, 13) == "Unchanged"
 }
 
-test "nor does Ease slopes, if ending a finger's stroke is what shows that the site has gone" {
+test "Ease slopes changes no site, if ending a finger's stroke shows that its own has gone" {
   tab = own_site("tip.asc", tip)
-  cell = tab.bounding_box(css(".board")).width / 48.0
   before = tab.stored(:local, "regrading")
-  tab.finger_down(css(".board"), 2.5 * cell, 2.5 * cell)
+  touch(tab, 2, 2)
   tab.store(:local, key_of(tab, "tip"), none, is_heard: false)
   tab.fire_event("Ease slopes", "click")
   expect site_shown(tab) == "Blackrigg Bing" and tab.stored(:local, "regrading") == before
 }
 
-test "nor does the rest of a drag on a slider" {
+test "the rest of a drag on a slider changes no site, once its own has gone" {
   tab = own_site("tip.asc", tip)
   (slider, before) =
     (each("Lost in compaction", "Steepest allowed"), tab.stored(:local, "regrading"))
@@ -156,7 +156,7 @@ test "work that a full device refuses is saved with the next change on either ki
   tab.type("Site", first)
   tab.set_storage_full(true)
   paint(tab, "Lower", [(1, 1)])
-  expect tab.is_visible("Your changes couldn't be saved on this device.")
+  expect tab.is_visible(unsaved_warning)
   for site in [second, first] { tab.type("Site", site) }
   expect change_at(tab, 1, 1) == "Cut 1.00 m"
 
@@ -171,17 +171,16 @@ test "work that a full device refuses is saved with the next change on either ki
 
 test "each kind of site has its own warning, and only the made-up sites' can be dismissed" {
   set_time_limit(120s)
-  warning = "Your changes couldn't be saved on this device."
   tab = own_site("level.asc", grid_file(5, 4, 10, (_, _) => "250"))
   tab.set_storage_full(true)
   paint(tab, "Lower", [(1, 1)])
-  expect tab.texts(css("[role=alert]")) == [warning] and not tab.is_visible("Dismiss")
+  expect tab.texts(css("[role=alert]")) == [unsaved_warning] and not tab.is_visible("Dismiss")
 
   tab.type("Site", "Cwm Du")
   paint(tab, "Lower", [(9, 9)])
-  expect tab.texts(css("[role=alert]")) == [warning, warning]
+  expect tab.texts(css("[role=alert]")) == [unsaved_warning, unsaved_warning]
   tab.click("Dismiss")
-  expect tab.texts(css("[role=alert]")) == [warning] and not tab.is_visible("Dismiss")
+  expect tab.texts(css("[role=alert]")) == [unsaved_warning] and not tab.is_visible("Dismiss")
 
   tab.set_storage_full(false)
   paint(tab, "Lower", [(9, 20)])

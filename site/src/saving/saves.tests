@@ -2,13 +2,12 @@
 // should show, say and save.
 import random
 import test_tabs { BrowserTab, css, open_tab, wait }
-import ../planner { change_at, own_site, paint }
+import ../planner { change_at, own_site, paint, unsaved_warning }
 import ../rules/surveys { tip }
 
 with test_tabs
 
 const titles: List<Text> = ["Blackrigg Bing", "Cwm Du", "tip"]
-const warning = "Your changes couldn't be saved on this device."
 
 type Step = lower | slide | choose(Text) | dismiss | fill_storage | make_room
 
@@ -107,7 +106,7 @@ fn play(steps: [(Int, Step)]) {
       if desk.is_warned and desk.unsaved.is_empty() { continue }
 
       // The warning about a site of the planner's own can't be dismissed.
-      expect tab.is_visible(warning) == (desk.is_warned or desk.unsaved.has("tip"))
+      expect tab.is_visible(unsaved_warning) == (desk.is_warned or desk.unsaved.has("tip"))
     }
   }
 
@@ -149,7 +148,7 @@ test "in a random session, each change is saved or the page says that it wasn't"
   play(random_steps(1))
 }
 
-test "so it is in a second" {
+test "in a second random session, each change is saved or the page says that it wasn't" {
   set_time_limit(300s)
   play(random_steps(2))
 }

@@ -25,7 +25,7 @@ FaultySolver is Solver {
 }
 
 test "if the solver goes wrong, the page shows an error and no plan, until the design changes"
-    with test_tabs, Solver = FaultySolver.all[each(0..4)] {
+    with test_tabs, Solver = each(FaultySolver.all) {
   set_time_limit(120s)
   tab = small_job()
   tab.click("Cut, fill and hauls")

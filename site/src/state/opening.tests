@@ -2,6 +2,7 @@ import json
 import test_tabs { BrowserTab, css, open_tab, wait }
 import ../planner {
   change_at, key_of, open_design_file, open_survey, own_site, paint, point, site_shown, text_of,
+  touch,
 }
 import ../rules/saved { OwnSite }
 import ../rules/surveys { cone, grid_file, leveled, notched, one_height, patch, tip }
@@ -190,7 +191,7 @@ test "a patch leaves the rest of the design as it was" {
   expect text_of(tab, ".surplus .amount, #summary") == "124 m³ | 100 m³ is hauled 10 m on average."
 }
 
-test "so does a design's nan, if its header says that's no data" {
+test "a design's nan leaves its cell as it was, if the header says that's no data" {
   tab = own_site("tip.asc", tip)
   file = leveled().replace("252", "nan")
   expect open_design_file(tab, "level.asc", file)
@@ -331,8 +332,7 @@ test "a design that gives way to another tab's work isn't said to have changed a
 
 test "a stroke that's under way outlasts a refused design, and is a step before one that opens" {
   tab = own_site("tip.asc", tip)
-  cell = tab.bounding_box(css(".board")).width / 48.0
-  tab.finger_down(css(".board"), 2.5 * cell, 2.5 * cell)
+  touch(tab, 2, 2)
   expect open_design_file(tab, "level.asc", "") == "level.asc wasn't opened. It's empty."
   expect tab.is_disabled("Undo")
   expect open_design_file(tab, "patch.asc", patch) == "patch.asc changed 1 cell."

@@ -7,11 +7,15 @@ import ../rules/surveys { cone, grid_file, tip }
 
 with test_tabs
 
-// Where a point just under the top of Blackrigg's great tip is on the board, in pixels.
+// Where a point is on the board, in pixels. Its height is above the least that the site may be
+// designed to.
+fn seen(tab: BrowserTab, at: Point, height: F64, degrees: Int = 24) -> Point {
+  Camera(degrees).project(at, height).scale(tab.bounding_box(css(".board")).width / 480.0)
+}
+
+// A point just under the top of Blackrigg's great tip.
 fn summit(tab: BrowserTab, degrees: Int = 24) -> Point {
-  Camera(degrees)
-    .project(vec2(155.0, 135.0), 57.0)
-    .scale(tab.bounding_box(css(".board")).width / 480.0)
+  seen(tab, vec2(155.0, 135.0), 57.0, degrees: degrees)
 }
 
 fn summit_color(tab: BrowserTab) -> TestColor {
@@ -79,9 +83,7 @@ fn dab_summit(tab: BrowserTab, tool: Str) {
 
 fn point_on_model(tab: BrowserTab, cell: Cell, degrees: Int) {
   meters = F64(Site.blackrigg.surveyed().plots[cell].surveyed - 20) / 100.0
-  at = Camera(degrees)
-    .project(middle_of(cell), meters)
-    .scale(tab.bounding_box(css(".board")).width / 480.0)
+  at = seen(tab, middle_of(cell), meters, degrees: degrees)
   tab.point_at(css(".board"), at.x, at.y)
 }
 
@@ -170,11 +172,6 @@ test "a finger that's held in the sky paints nothing until it reaches the ground
   tab.finger_move(css(".board"), summit(tab).x, summit(tab).y)
   tab.finger_up()
   expect text_of(tab, ".readout strong, #change") == "D4 · Spoil | Cut 1.00 m"
-}
-
-// Where a point is on the board. Its height is above the least that the site may be designed to.
-fn seen(tab: BrowserTab, at: Point, height: F64) -> Point {
-  Camera(24).project(at, height).scale(tab.bounding_box(css(".board")).width / 480.0)
 }
 
 test "the model of a high site shows its cone, which can be pointed at" {

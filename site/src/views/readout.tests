@@ -45,7 +45,7 @@ test "an own site reads true heights, and has none off site" with test_tabs {
   expect text_of(tab, ".readout") == "B1 · Off site"
 }
 
-test "so does one that's below sea level" with test_tabs {
+test "an own site that's below sea level reads true heights, and has none off site" with test_tabs {
   tab = own_site("polder.asc", polder())
   expect reading(tab, 0, 0) == "A1 · Off site" and reading(tab, 4, 1) == "B1 · Off site"
   expect reading(tab, 1, 1) == "A1 · Ground | Height -2.00 m | Too steep | Locked"
