@@ -1,7 +1,41 @@
 import test_tabs { css, open_tab, wait }
-import ./planner { change_at, paint, point, slide_finger, text_of, touch }
+import ./planner { change_at, own_site, paint, point, slide_finger, text_of, touch }
 
 with test_tabs
+
+test "the README's example runs as it's shown" {
+  tab = own_site(
+    "heap.asc",
+    """
+      ncols 9
+      nrows 5
+      xllcorner 305000
+      yllcorner 201000
+      cellsize 10
+      250 250 250 250 250 250 250 250 250
+      250 250 250 250 250 250 250 250 250
+      250 250 255 250 250 250 246 250 250
+      250 250 250 250 250 250 250 250 250
+      250 250 250 250 250 250 250 250 250
+      """,
+  )
+  expect text_of(tab, "#slopes .badge") == "18 cells too steep"
+
+  tab.click("Ease slopes")
+  wait(1s)
+  expect text_of(tab, "#slopes .badge") == "None too steep"
+  expect text_of(tab, ".amount") == "412 m³ | 371 m³ | 413 m³ | 0 m³ | 42 m³"
+
+  tab.click("Balance earth")
+  wait(1s)
+  expect text_of(tab, ".amount") == "434 m³ | 391 m³ | 391 m³ | 0 m³ | < 1 m³"
+  expect tab.texts(css("tbody tr:has(td *)")) == [
+    "A1 to A1 231 m³ 10 m",
+    "B1 to B1 154 m³ 10 m",
+    "B1 to A1 5 m³ 20 m",
+    "Shortage at A1 < 1 m³",
+  ]
+}
 
 test "the map shows gray spoil that's lit from the north-west, and follows the chosen site" {
   tab = open_tab("/")
@@ -57,6 +91,17 @@ test "Undo in the middle of a stroke ends it" {
   wait(1s)
   tab.pointer_up()
   expect change_at(tab, 15, 13) == "Cut 1.00 m"
+}
+
+test "a swipe on the map paints, and doesn't scroll a phone that's held sideways" {
+  tab = open_tab("/")
+  tab.resize(844, 390)
+  touch(tab, 20, 10)
+  top = tab.bounding_box(css(".board")).y
+  for row in [8, 6, 4] { slide_finger(tab, 20, row) }
+  tab.finger_up()
+  expect tab.bounding_box(css(".board")).y == top
+  expect change_at(tab, 20, 6).starts_with("Cut")
 }
 
 test "a second finger doesn't paint, and an interrupted touch is taken back" {
